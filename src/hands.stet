@@ -1,0 +1,156 @@
+// Juggling. The player walks only while a hand holds the potato, and that heats the palm. A toss
+// rests the palm, but each catch stings, so tossing as fast as possible doesn't help.
+import ./heat { Heat, degree }
+
+// The gauge of each palm has this many cells on the screen.
+pub const gauge_cells = 20
+const full_palm = 1000
+
+// Hot ash clings to every potato, so even a cold one heats a palm by this much in a tick.
+const least_scald = 18
+const catch_sting = 130
+const cooling = 8
+const puff = 250
+
+pub const flight_ticks = 8
+pub const breath_ticks = 30
+
+// How long a hand hangs on with its gauge full, so that the player sees it and can still toss.
+pub const wince_ticks = 8
+
+// No plate is so near that one palm could last all the way.
+pub type Distance = Int where 60 <= it <= 100
+type Palm = Int where 0 <= it <= full_palm
+pub type Side = left | right
+pub type Outcome = on_the_way | delivered | dropped
+
+pub fn Side.other(self) -> Side {
+  if self is :left { :right } else { :left }
+}
+
+// A walk from the fire to a plate.
+pub data Walk {
+  distance: Distance,
+  steps: Size = 0,
+  // The hand that holds the potato, or is about to catch it.
+  side: Side = :right,
+  ticks_to_land: Size = 0,
+  ticks_wincing: Size = 0,
+  has_tossed: Bool = false,
+}
+
+pub fn Walk.is_held(self) -> Bool { @ticks_to_land == 0 }
+
+pub type Hands {
+  palms: [Palm; 2] = [0; 2],
+  pub readonly ticks_to_breath: Size = 0,
+  pub readonly walk: Walk? = none,
+}
+  // A hand winces only while it holds the potato and its gauge is full.
+  claim if @walk is some(walk) and walk.ticks_wincing > 0 {
+    walk.is_held() and @palms[Int(walk.side)] == full_palm
+  }
+  // Until the first toss, every step has heated the same palm.
+  claim if @walk is some(walk) and not walk.has_tossed {
+    walk.is_held()
+      and @palms[Int(walk.side)] >= min(walk.steps * least_scald, full_palm)
+      and walk.steps * least_scald < full_palm + least_scald
+  }
+
+pub fn Hands.new() -> Hands { Hands {} }
+
+// How many cells of this hand's gauge are lit.
+pub fn Hands.gauge(self, side: Side) -> Int {
+  claim 0 <= result <= gauge_cells
+
+  @palms[Int(side)] * gauge_cells / full_palm
+}
+
+// Picks up a potato in the cooler hand.
+pub fn Hands.lift(edit self, distance: Distance) {
+  claim @walk is some(walk) and walk.steps == 0 and walk.ticks_wincing == 0 and not walk.has_tossed
+
+  @walk = Walk { distance, side: if @gauge(:left) < @gauge(:right) { :left } else { :right } }
+}
+
+// Does nothing unless a hand holds the potato.
+pub fn Hands.toss(edit self) {
+  walk = @walk else return
+  if not walk.is_held() { return }
+  @walk = Walk {
+    ..walk,
+    side: walk.side.other(),
+    ticks_to_land: flight_ticks,
+    ticks_wincing: 0,
+    has_tossed: true,
+  }
+}
+
+// Blows on the free palm, if the player has any breath.
+pub fn Hands.blow(edit self) {
+  walk = @walk else return
+  if @ticks_to_breath > 0 { return }
+  edit palm = @palms[Int(walk.side.other())]
+  palm = max(palm - puff, 0)
+  @ticks_to_breath = breath_ticks
+}
+
+// Lets a tick pass with nothing to carry.
+pub fn Hands.rest(edit self) {
+  require @walk is none
+
+  for edit palm in @palms { palm = cooled(palm) }
+  @ticks_to_breath = max(@ticks_to_breath - 1, 0)
+}
+
+// Lets a tick of the walk pass, with a potato whose skin is this hot.
+pub fn Hands.carry(edit self, skin: Heat) -> Outcome {
+  require @walk is not none
+  claim (@walk is not none) == (result is :on_the_way)
+
+  // The potato is dropped just when its hand has winced for the whole time, with its gauge full.
+  claim if old @walk is some(was) {
+    (result is :dropped) == (was.ticks_wincing >= wince_ticks)
+      and if result is :dropped { was.is_held() and (old self).gauge(was.side) == gauge_cells }
+  }
+
+  claim if old @walk is some(was) and @walk is some(now) {
+    now.ticks_wincing <= was.ticks_wincing + 1
+  }
+
+  // It reaches the plate only at the end of the walk, and only if it has been tossed.
+  claim if old @walk is some(was) and result is :delivered {
+    was.has_tossed and was.steps + 1 >= was.distance
+  }
+
+  var walk = @walk else panic("there's a walk")
+  is_dropped = walk.ticks_wincing >= wince_ticks
+  edit palm = @palms[Int(walk.side)]
+  if not walk.is_held() {
+    walk.ticks_to_land -= 1
+    palm = if walk.is_held() { heated(palm, catch_sting) } else { cooled(palm) }
+  } else if palm == full_palm {
+    walk.ticks_wincing += 1
+  } else {
+    palm = heated(palm, least_scald + skin / (10 * degree))
+    walk.steps += 1
+  }
+
+  edit free_palm = @palms[Int(walk.side.other())]
+  free_palm = cooled(free_palm)
+  @ticks_to_breath = max(@ticks_to_breath - 1, 0)
+
+  outcome: Outcome = if is_dropped {
+    :dropped
+  } else if walk.steps >= walk.distance {
+    :delivered
+  } else {
+    :on_the_way
+  }
+
+  @walk = if outcome is :on_the_way { walk } else { none }
+  outcome
+}
+
+fn heated(palm: Palm, amount: Size) -> Palm { min(palm + amount, full_palm) }
+fn cooled(palm: Palm) -> Palm { max(palm - cooling, 0) }
