@@ -1,0 +1,41 @@
+// What a player does, for the tests to share.
+import ./friends { Friend }
+import ./pit { Spot }
+import ./supper { Supper }
+
+pub fn wait(edit game: Supper, ticks: Int) {
+  for _ in 0..ticks { game.tick() }
+}
+
+pub fn spot_of(game: Supper, friend: Friend) -> Spot {
+  :buried(spot) = game.place_of(friend) else panic("it isn't buried")
+  spot
+}
+
+// Moves the stick, at five keys a second.
+pub fn go_to(edit game: Supper, spot: Spot) {
+  while game.stick.spot != spot {
+    from = game.stick.spot
+    game.act(:move(match (spot.column - from.column).sign() {
+      -1 => :left
+      1 => :right
+      else => if spot.row < from.row { :up } else { :down }
+    }))
+
+    wait(edit game, 4)
+  }
+}
+
+pub fn dig_up(edit game: Supper, friend: Friend) {
+  go_to(edit game, spot_of(game, friend))
+  game.act(:dig)
+}
+
+// Watches the gauges until the potato is out of the player's hands.
+pub fn juggle(edit game: Supper) {
+  while game.hands.walk is some(walk) {
+    if game.hands.gauge(walk.side) >= 17 { game.act(:toss) }
+    if game.hands.gauge(walk.side.other()) >= 5 { game.act(:blow) }
+    game.tick()
+  }
+}

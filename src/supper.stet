@@ -1,0 +1,144 @@
+// One evening at the fire: where every potato is, and all that the player can do. There are no
+// ports here, so the same seed and the same actions always give the same supper.
+import random
+import ./friends { Friend, friend_count }
+import ./hands { Hands }
+import ./heat { Heat, night_air }
+import ./pit { Direction, Pit, Spot, all_spots, patch_count }
+import ./potato { Build, Potato, heart, is_baked_fairly, is_no_less_cooked, skin }
+
+pub const ticks_per_second = 20
+
+// In each tick the stick closes one part in this many of the gap to what it's stuck in.
+const stick_slowness = 4
+
+pub type Place = buried(Spot) | in_hand | on_plate | in_dirt
+pub type Pose = raised | raking | probing
+pub data Stick { spot: Spot, pose: Pose = :raised, heat: Heat = night_air }
+pub type Action = move(Direction) | switch_rake | probe | dig | toss | blow
+
+// The last thing that happened that's worth a remark.
+pub type News = quiet | empty_hole | served(Friend) | fumbled(Friend)
+
+pub type Supper {
+  pub readonly pit: Pit,
+  pub readonly hands: Hands = Hands.new(),
+  pub readonly stick: Stick = Stick { spot: Spot { column: 4, row: 2 } },
+  // These two have an item for each friend.
+  pub readonly potatoes: [Potato; friend_count],
+  pub readonly places: [Place; friend_count],
+  // What the stick last read at each spot that has been probed.
+  readings: [Heat?; patch_count] = [none; patch_count],
+  pub readonly news: News = :quiet,
+  pub readonly ticks: Int = 0,
+}
+  // Cooking never reverses, whatever the player does.
+  claim every method {
+    every i in 0..friend_count { is_no_less_cooked((old @potatoes)[i], @potatoes[i]) }
+  }
+
+pub fn Supper.new(seed: Int) -> Supper {
+  var rng = random.new(seed)
+  spots = rng.sample(all_spots, friend_count)
+  var potatoes = [Potato.new(:plump); friend_count], places = [Place.in_hand; friend_count]
+  for i in 0..friend_count {
+    potatoes[i] = Potato.new(Build.all[rng.below(Build.all.size)])
+    places[i] = :buried(spots[i])
+  }
+
+  Supper { pit: Pit.new(edit rng), potatoes, places }
+}
+
+pub fn Supper.potato_of(self, friend: Friend) -> Potato { @potatoes[Int(friend)] }
+pub fn Supper.place_of(self, friend: Friend) -> Place { @places[Int(friend)] }
+pub fn Supper.reading_at(self, spot: Spot) -> Heat? { @readings[spot.index()] }
+
+// Returns the friend whose potato is in this place.
+pub fn Supper.owner_at(self, place: Place) -> Friend? {
+  claim if result is some(friend) { @place_of(friend) == place } else { not @places.has(place) }
+
+  Friend.all[try @places.find(place)]
+}
+
+pub fn Supper.lumps_around(self, spot: Spot) -> Int {
+  @places.count(place => place is :buried(other) and spot.touches(other))
+}
+
+// The heat of whatever touches a potato in this place.
+pub fn Supper.heat_around(self, place: Place) -> Heat {
+  if place is :buried(spot) { @pit.heat_at(spot) } else { night_air }
+}
+
+// The stick is put down while a potato is being carried.
+pub fn Supper.act(edit self, action: Action) {
+  // Only time cooks a potato.
+  claim @potatoes == old @potatoes
+
+  match action {
+    :toss => @hands.toss()
+    :blow => @hands.blow()
+    _ if @hands.walk is not none => {}
+    :move(direction) => @move_stick(direction)
+    :switch_rake => @hold_stick(if @stick.pose is :raking { :raised } else { :raking })
+    :probe => @hold_stick(:probing)
+    :dig => @dig()
+  }
+}
+
+fn Supper.hold_stick(edit self, pose: Pose) {
+  @stick.pose = pose
+  @news = :quiet
+}
+
+fn Supper.move_stick(edit self, direction: Direction) {
+  to = @stick.spot.toward(direction) else return
+  if @stick.pose is :raking { @pit.rake(@stick.spot, to) } else { @hold_stick(:raised) }
+  @stick.spot = to
+}
+
+fn Supper.dig(edit self) {
+  require @hands.walk is none
+
+  @hold_stick(:raised)
+  @pit.turn_over(@stick.spot)
+  if @owner_at(:buried(@stick.spot)) is some(friend) {
+    @places[Int(friend)] = :in_hand
+    @hands.lift(friend.distance)
+  } else {
+    @news = :empty_hole
+  }
+}
+
+pub fn Supper.tick(edit self) {
+  // Every potato is baked by the ash that it lies in, or else cooled by the night.
+  claim every i in 0..friend_count {
+    is_baked_fairly((old @potatoes)[i], @potatoes[i], (old self).heat_around((old @places)[i]))
+  }
+
+  for i in 0..friend_count { @potatoes[i].bake(@heat_around(@places[i])) }
+  @pit.tick()
+  @warm_stick()
+  if @owner_at(:in_hand) is some(friend) { @carry_to(friend) } else { @hands.rest() }
+  @ticks += 1
+}
+
+// A stick that's pushed into a potato reaches its heart.
+fn Supper.warm_stick(edit self) {
+  spot = @stick.spot
+  felt = match @owner_at(:buried(spot)) {
+    _ if @stick.pose is not :probing => night_air
+    some(friend) => @potato_of(friend).layers[heart].heat
+    none => @pit.heat_at(spot)
+  }
+
+  @stick.heat += (felt - @stick.heat) / stick_slowness
+  if @stick.pose is :probing { @readings[spot.index()] = @stick.heat }
+}
+
+fn Supper.carry_to(edit self, friend: Friend) {
+  match @hands.carry(@potato_of(friend).layers[skin].heat) {
+    :on_the_way => {}
+    :delivered => (@places[Int(friend)], @news) = (:on_plate, :served(friend))
+    :dropped => (@places[Int(friend)], @news) = (:in_dirt, :fumbled(friend))
+  }
+}

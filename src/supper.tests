@@ -1,0 +1,84 @@
+import ./heat { degrees }
+import ./players { dig_up, go_to, juggle, spot_of, wait }
+
+fn empty_spot(game: Supper) -> Spot {
+  all_spots.first_where(spot => game.owner_at(:buried(spot)) is none) else panic("the pit is full")
+}
+
+test "everyone's potato starts raw, in a spot of its own" (seed: Int) {
+  game = Supper.new(seed)
+  expect Set.of(Friend.all.map(friend => spot_of(game, friend).index())).size == 5
+  expect game.potatoes.all(each => each.count(:raw) == 5)
+}
+
+test "the stick reads the heart of a potato, and the reading stays behind" {
+  var game = Supper.new(1)
+  spot = spot_of(game, :ada)
+  wait(edit game, 1000)
+  go_to(edit game, spot)
+  expect game.reading_at(spot) is none
+  game.act(:probe)
+  wait(edit game, 20)
+  reading = game.stick.heat
+  expect (degrees(reading) - degrees(game.potato_of(:ada).layers[heart].heat)).abs() <= 1
+
+  go_to(edit game, empty_spot(game))
+  wait(edit game, 40)
+  expect game.reading_at(spot) == reading and degrees(game.stick.heat) == 15
+}
+
+test "where there's no potato, the stick reads the ash" {
+  var game = Supper.new(1)
+  go_to(edit game, empty_spot(game))
+  game.act(:probe)
+  wait(edit game, 20)
+  expect (degrees(game.stick.heat) - degrees(game.pit.heat_at(game.stick.spot))).abs() <= 1
+}
+
+test "lumps are felt in the eight spots around the stick" {
+  var game = Supper.new(1)
+  for i, index in [0, 1, 10, 20, 8] { game.places[i] = :buried(Spot.at(index)) }
+  expect [0, 9, 10, 44].map(index => game.lumps_around(Spot.at(index))) == [2, 3, 3, 0]
+}
+
+test "the stick drags embers only while the rake is down" {
+  var game = Supper.new(1)
+  heap = all_spots.first_where(spot => spot.column > 0 and game.pit.embers_at(spot) > 0)
+    else panic("there are no embers")
+  go_to(edit game, heap)
+  before = game.pit.embers
+  game.act(:move(:left))
+  game.act(:move(:right))
+  expect game.pit.embers == before
+  game.act(:switch_rake)
+  game.act(:move(:left))
+  expect game.pit.embers_at(heap) < before[heap.index()]
+}
+
+test "digging in the wrong place only lets heat out" {
+  var game = Supper.new(1)
+  go_to(edit game, empty_spot(game))
+  before = copy game
+  game.act(:dig)
+  expect game.news == :empty_hole and game.places == before.places
+  expect game.pit.heat_at(game.stick.spot) < before.pit.heat_at(game.stick.spot)
+}
+
+test "a potato that's juggled reaches its owner's plate" {
+  var game = Supper.new(1)
+  friend = each(Friend.all)
+  wait(edit game, 1000)
+  dig_up(edit game, friend)
+  juggle(edit game)
+  expect game.place_of(friend) == :on_plate and game.news == :served(friend)
+}
+
+test "a potato that's only held ends in the dirt, and the stick waits till then" {
+  var game = Supper.new(1)
+  dig_up(edit game, :bo)
+  stick = game.stick
+  game.act(each(Action.move(:left), :move(:right), :probe, :switch_rake, :dig))
+  expect game.stick == stick and game.place_of(:bo) == :in_hand
+  wait(edit game, 100)
+  expect game.place_of(:bo) == :in_dirt and game.news == :fumbled(:bo)
+}
