@@ -63,9 +63,11 @@ pub type Pit {
   pub readonly embers: [Embers; patch_count] = [0; patch_count],
 }
 
+pub fn Pit.cold() -> Pit { Pit {} }
+
 // A fire that has burned down to scattered heaps, and has already warmed the ash around them.
 pub fn Pit.new(edit rng: random.Rng) -> Pit {
-  var pit = Pit {}
+  var pit = Pit.cold()
   for spot in rng.sample(all_spots, starting_heaps) {
     pit.embers[spot.index()] = rng.between(full_heap / 4, full_heap * 3 / 4)
   }

@@ -14,7 +14,7 @@ pub fn spot_of(game: Supper, friend: Friend) -> Spot {
 
 // Moves the stick, at five keys a second.
 pub fn go_to(edit game: Supper, spot: Spot) {
-  while game.stick.spot != spot {
+  while game.stick.spot != spot and not game.is_over {
     from = game.stick.spot
     game.act(:move(match (spot.column - from.column).sign() {
       -1 => :left

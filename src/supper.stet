@@ -2,7 +2,7 @@
 // ports here, so the same seed and the same actions always give the same supper.
 import random
 import ./friends { Friend, friend_count }
-import ./hands { Hands }
+import ./hands { Hands, gauge_cells }
 import ./heat { Heat, night_air }
 import ./pit { Direction, Pit, Spot, all_spots, patch_count }
 import ./potato { Build, Potato, heart, is_baked_fairly, is_no_less_cooked, skin }
@@ -15,7 +15,7 @@ const stick_slowness = 4
 pub type Place = buried(Spot) | in_hand | on_plate | in_dirt
 pub type Pose = raised | raking | probing
 pub data Stick { spot: Spot, pose: Pose = :raised, heat: Heat = night_air }
-pub type Action = move(Direction) | switch_rake | probe | dig | toss | blow
+pub type Action = move(Direction) | switch_rake | probe | dig | toss | blow | call_supper
 
 // The last thing that happened that's worth a remark.
 pub type News = quiet | empty_hole | served(Friend) | fumbled(Friend)
@@ -31,7 +31,30 @@ pub type Supper {
   readings: [Heat?; patch_count] = [none; patch_count],
   pub readonly news: News = :quiet,
   pub readonly ticks: Int = 0,
+  pub readonly is_over: Bool = false,
 }
+  // The hands have one potato during a walk, and otherwise none.
+  claim @places.count(place => place is :in_hand) == if @hands.walk is none { 0 } else { 1 }
+  // Supper never ends in the middle of a walk.
+  claim if @is_over { @hands.walk is none }
+  // A potato lands in the dirt only from a hand whose gauge is already full.
+  claim every method {
+    every i in 0..friend_count {
+      if @places[i] is :in_dirt and (old @places)[i] is not :in_dirt {
+        old @hands.walk is some(walk)
+          and walk.is_held()
+          and (old @hands).gauge(walk.side) == gauge_cells
+      }
+    }
+  }
+  // A potato reaches a plate only from the hands, after a toss.
+  claim every method {
+    every i in 0..friend_count {
+      if @places[i] is :on_plate and (old @places)[i] is not :on_plate {
+        (old @places)[i] is :in_hand and old @hands.walk is some(walk) and walk.has_tossed
+      }
+    }
+  }
   // Cooking never reverses, whatever the player does.
   claim every method {
     every i in 0..friend_count { is_no_less_cooked((old @potatoes)[i], @potatoes[i]) }
@@ -60,6 +83,8 @@ pub fn Supper.owner_at(self, place: Place) -> Friend? {
   Friend.all[try @places.find(place)]
 }
 
+pub fn Supper.buried_count(self) -> Int { @places.count(place => place is :buried(_)) }
+
 pub fn Supper.lumps_around(self, spot: Spot) -> Int {
   @places.count(place => place is :buried(other) and spot.touches(other))
 }
@@ -74,6 +99,7 @@ pub fn Supper.act(edit self, action: Action) {
   // Only time cooks a potato.
   claim @potatoes == old @potatoes
 
+  if @is_over { return }
   match action {
     :toss => @hands.toss()
     :blow => @hands.blow()
@@ -82,6 +108,7 @@ pub fn Supper.act(edit self, action: Action) {
     :switch_rake => @hold_stick(if @stick.pose is :raking { :raised } else { :raking })
     :probe => @hold_stick(:probing)
     :dig => @dig()
+    :call_supper => @is_over = true
   }
 }
 
@@ -97,7 +124,7 @@ fn Supper.move_stick(edit self, direction: Direction) {
 }
 
 fn Supper.dig(edit self) {
-  require @hands.walk is none
+  require @hands.walk is none and not @is_over
 
   @hold_stick(:raised)
   @pit.turn_over(@stick.spot)
@@ -111,15 +138,17 @@ fn Supper.dig(edit self) {
 
 pub fn Supper.tick(edit self) {
   // Every potato is baked by the ash that it lies in, or else cooled by the night.
-  claim every i in 0..friend_count {
+  claim old @is_over or every i in 0..friend_count {
     is_baked_fairly((old @potatoes)[i], @potatoes[i], (old self).heat_around((old @places)[i]))
   }
 
+  if @is_over { return }
   for i in 0..friend_count { @potatoes[i].bake(@heat_around(@places[i])) }
   @pit.tick()
   @warm_stick()
   if @owner_at(:in_hand) is some(friend) { @carry_to(friend) } else { @hands.rest() }
   @ticks += 1
+  @is_over = @hands.walk is none and (@pit.is_dead() or @buried_count() == 0)
 }
 
 // A stick that's pushed into a potato reaches its heart.
@@ -136,6 +165,8 @@ fn Supper.warm_stick(edit self) {
 }
 
 fn Supper.carry_to(edit self, friend: Friend) {
+  require @place_of(friend) is :in_hand
+
   match @hands.carry(@potato_of(friend).layers[skin].heat) {
     :on_the_way => {}
     :delivered => (@places[Int(friend)], @news) = (:on_plate, :served(friend))

@@ -82,3 +82,35 @@ test "a potato that's only held ends in the dirt, and the stick waits till then"
   wait(edit game, 100)
   expect game.place_of(:bo) == :in_dirt and game.news == :fumbled(:bo)
 }
+
+test "supper ends when the last potato is out of the player's hands" {
+  var game = Supper.new(1)
+  for friend in Friend.all {
+    expect not game.is_over
+    dig_up(edit game, friend)
+    juggle(edit game)
+  }
+
+  expect game.is_over
+}
+
+test "a dead fire ends supper, but not until the walk is done" {
+  var game = Supper.new(1)
+  dig_up(edit game, :ada)
+  game.pit = Pit.cold()
+  game.act(:call_supper)
+  game.tick()
+  expect game.pit.is_dead() and not game.is_over
+  juggle(edit game)
+  expect game.is_over and game.place_of(:ada) == :on_plate
+}
+
+test "nothing changes once supper has been called" (action: Action) {
+  var game = Supper.new(1)
+  go_to(edit game, spot_of(game, :ada))
+  game.act(:call_supper)
+  before = copy game
+  game.act(action)
+  game.tick()
+  expect game.is_over and game == before
+}
