@@ -1,0 +1,190 @@
+// The fire pit from above, with the stick's thermometer and the friends beside it.
+import ./friends { Friend }
+import ./heat { Heat, degrees }
+import ./picture {
+  Picture, Rgb, alarm, cream, fraction, gold, gradient, mix, muted, night, speckle,
+}
+import ./pit { Column, Pit, Row, Spot, all_spots, full_heap }
+import ./supper { Pose, Supper }
+
+// A patch is a square of this many pixels, which is as many columns and half as many rows.
+const patch_size = 6
+const pit_left = 4
+const pit_top = 6
+const pit_size = (pit.columns * patch_size, pit.rows * patch_size)
+const panel_left = 63
+
+const ash_colors: [Rgb] = [0x2b2a30, 0x3d3132, 0x5a2e26, 0x7e2f1c, 0xa8401a]
+const ember_colors: [Rgb] = [0x8a1e10, 0xe0481a, 0xff8c26, 0xffd76a]
+const stick_colors: [Rgb] = [0x6f9fd0, 0x9fc8c0, 0xffe9a0, 0xffb040, 0xff6a30, 0xff3a30]
+const lump_color = 0x9fd8ff
+pub const jacket = 0xa9743f
+
+// The fire's gauge is full at about the most embers that a supper starts with.
+const full_fire = 8 * full_heap
+const fire_gauge_cells = 24
+
+table corners(pose: Pose) -> (Str, Str) {
+  :raised  => ("┌─  ─┐", "└─  ─┘")
+  :probing => ("┌─\\/─┐", "└────┘")
+  :raking  => ("╔╦╦╦╦╗", "╚╩╩╩╩╝")
+}
+
+pub fn draw(edit picture: Picture, game: Supper) {
+  draw_heading(edit picture, game.pit)
+  draw_stones(edit picture)
+  picture.fill(pit_left, pit_top, pit_size, (x, y) => ash_color(game.pit, x, y))
+  for spot in all_spots { draw_patch(edit picture, game, spot) }
+
+  (left, top) = corner_of(game.stick.spot)
+  (above, below) = corners(game.stick.pose)
+  picture.write(left, top / 2, above, 0xffffff)
+  picture.write(left, top / 2 + 2, below, 0xffffff)
+
+  draw_thermometer(edit picture, game.stick.heat)
+  draw_friends(edit picture, game)
+  picture.write(2, 20, remark(game), if game.news is :fumbled(_) { alarm } else { cream })
+  rake = if game.stick.pose is :raking { "lift the rake" } else { "rake" }
+  picture.write_keys(22, [("Arrows", "move"), ("Space", "probe"), ("r", rake), ("Enter", "dig")])
+}
+
+pub fn draw_heading(edit picture: Picture, fire: Pit) {
+  picture.write(2, 0, "HOT POTATO SUPPER", gold)
+  picture.write(31, 0, "Fire", muted)
+  lit = (fire.total_embers() * fire_gauge_cells).ceil_div(full_fire)
+  for cell in 0..fire_gauge_cells {
+    glow = gradient(ember_colors, 0.2 + fraction(cell, fire_gauge_cells))
+    (text, color) = if cell < lit { ("■", glow) } else { ("·", muted) }
+    picture.write(36 + cell, 0, text, color)
+  }
+}
+
+// A flickering ember. `ticks` changes it a few times a second.
+pub fn ember_color(x: Int, y: Int, ticks: Int) -> Rgb {
+  gradient(ember_colors, 0.6 * speckle(x, y, 1) + 0.4 * speckle(x, y, (ticks + x + 3 * y) / 7))
+}
+
+fn corner_of(spot: Spot) -> (Int, Int) {
+  (pit_left + spot.column * patch_size, pit_top + spot.row * patch_size)
+}
+
+fn draw_stones(edit picture: Picture) {
+  (width, height) = pit_size
+  for x in 0..width by 6 {
+    for y in [-3, height - 1] { draw_stone(edit picture, pit_left + x, pit_top + y, (6, 4)) }
+  }
+
+  for y in 0..height by 5 {
+    for x in [-3, width - 2] { draw_stone(edit picture, pit_left + x, pit_top + y, (5, 5)) }
+  }
+}
+
+fn draw_stone(edit picture: Picture, left: Int, top: Int, size: (Int, Int)) {
+  stone = mix(0x585a68, 0x868290, speckle(left, top))
+  picture.oval(left, top, size, (_, y, out) => mix(stone, night, 0.4 * out * out + 0.06 * F64(y)))
+}
+
+// Blends the heat of the four nearest patches, so that the glow has no seams.
+fn ash_color(fire: Pit, x: Int, y: Int) -> Rgb {
+  var total = 0
+  for down in -2..=3 {
+    for across in -2..=3 {
+      column: Column = ((x + across) / patch_size).clamp(0, pit.columns - 1)
+      row: Row = ((y + down) / patch_size).clamp(0, pit.rows - 1)
+      total += degrees(fire.heat_at(Spot { column, row }))
+    }
+  }
+
+  mix(gradient(ash_colors, fraction(total / 36, 320)), night, 0.22 * speckle(x, y))
+}
+
+fn draw_patch(edit picture: Picture, game: Supper, spot: Spot) {
+  (left, top) = corner_of(spot)
+  reading = game.reading_at(spot)
+  is_found = reading is not none and game.owner_at(:buried(spot)) is not none
+
+  // A heap grows outward from the middle of its patch, and any embers at all light a pixel.
+  heap = fraction(game.pit.embers_at(spot), full_heap)
+  if is_found {
+    picture.oval(left, top, (6, 6), (_, _, out) => mix(jacket, night, 0.45 * out))
+  }
+
+  for y in 0..patch_size {
+    for x in 0..patch_size {
+      from_middle = fraction((2 * x - 5).abs() + (2 * y - 5).abs(), 10)
+      rank = if (x, y) == (2, 1) { 0.0 } else { speckle(left + x, top + y, 2) + 0.3 * from_middle }
+      is_under_text = reading is not none and y / 2 == 1 and (is_found or 2 <= x <= 3)
+      if rank < heap and not is_under_text {
+        picture.paint(left + x, top + y, ember_color(left + x, top + y, game.ticks))
+      }
+    }
+  }
+
+  last = reading else return
+  lumps = game.lumps_around(spot)
+  (text, color) = if is_found {
+    ("{degrees(last)}°", 0xffffff)
+  } else if lumps > 0 {
+    ("{lumps}", lump_color)
+  } else {
+    ("·", muted)
+  }
+
+  picture.center(left + 3, top / 2 + 1, text, color)
+}
+
+// Each pixel of the stick is ten degrees.
+fn draw_thermometer(edit picture: Picture, reading: Heat) {
+  picture.write(panel_left, 0, "Stick", muted)
+  picture.write(panel_left + 6, 0, "{degrees(reading)}°", heat_color(degrees(reading)))
+  picture.fill(panel_left, 4, (3, 20), (_, y) => {
+    mark = 200 - 10 * y
+    if degrees(reading) >= mark { heat_color(mark) } else { 0x33261e }
+  })
+
+  for (mark, meaning) in [(160, "chars"), (90, "ready"), (70, "cooks")] {
+    picture.write(panel_left + 3, 2 + (200 - mark) / 20, "─ {mark}° {meaning}", heat_color(mark))
+  }
+}
+
+fn heat_color(mark: Int) -> Rgb { gradient(stick_colors, fraction(mark, 220)) }
+
+fn draw_friends(edit picture: Picture, game: Supper) {
+  for at, friend in Friend.all {
+    (mood, color) = match game.place_of(friend) {
+      :buried(_) | :in_hand => ("hungry", muted)
+      :on_plate => ("served", gold)
+      :in_dirt => ("dropped", alarm)
+    }
+
+    picture.write(panel_left, 14 + at, friend.title, friend.shirt)
+    picture.write(panel_left + 6, 14 + at, mood, color)
+  }
+}
+
+fn remark(game: Supper) -> Text {
+  match game.news {
+    :served(friend) => "On the plate! {friend.title} will cut it open when supper ends."
+    :fumbled(friend) => "Ow! {friend.title}'s potato rolls away into the dirt."
+    :empty_hole => "Only ash, and you've let some heat out."
+    :quiet => match game.stick.pose {
+      :raking => "The rake is down, and drags the embers wherever you move."
+      :probing => probe_remark(game)
+      :raised => "Still buried: {game.buried_count().with_noun("potato", "potatoes")}."
+    }
+  }
+}
+
+fn probe_remark(game: Supper) -> Text {
+  spot = game.stick.spot
+  if game.owner_at(:buried(spot)) is some(friend) {
+    build = game.potato_of(friend).build
+    ash = degrees(game.pit.heat_at(spot))
+    return "Thunk! A {build} potato, {degrees(game.stick.heat)}° at its heart, in ash at {ash}°."
+  }
+
+  match game.lumps_around(spot) {
+    0 => "Just ash, here and in the patches all around."
+    lumps => "Just ash, but you feel {lumps.with_noun("lump", "lumps")} in the patches all around."
+  }
+}
