@@ -86,9 +86,17 @@ pub fn Picture.oval(
 }
 
 // Each digit in `art` is a pixel of that color in `colors`. Anything else is transparent.
-pub fn Picture.sprite(edit self, left: Int, top: Int, art: [Str], colors: [Rgb]) {
+pub fn Picture.sprite(
+  edit self,
+  left: Int,
+  top: Int,
+  art: [Str],
+  colors: [Rgb],
+  is_mirrored: Bool = false,
+) {
   for y, line in art {
-    for x, byte in line.bytes {
+    for at, byte in line.bytes {
+      x = if is_mirrored { line.size - 1 - at } else { at }
       if byte.is_digit() { @paint(left + x, top + y, colors[byte - '0']) }
     }
   }

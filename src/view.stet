@@ -2,9 +2,11 @@
 import extra/term_ui as ui
 import extra/tui { Key }
 import ./app { App }
+import ./hands { Walk }
 import ./picture { Picture }
 import ./pit_scene
 import ./supper { Action, ticks_per_second }
+import ./walk_scene
 
 const tick = 1s / ticks_per_second
 
@@ -18,10 +20,16 @@ const pit_keys: [(Key, Action)] = [
   (:enter, :dig),
 ]
 
+// An arrow tosses only toward the free hand.
+fn walk_keys(walk: Walk) -> List<(Key, Action)> {
+  [(:char(' '), :toss), (if walk.side is :left { :right } else { :left }, :toss), (:up, :blow)]
+}
+
 // This runs again after every key or timer, so the state changes only inside a handler.
 pub fn show(edit app: App) {
   if ui.is_pressed(:char('q')) { ui.quit() }
-  for (key, action) in pit_keys {
+  keys = if app.game.hands.walk is some(walk) { walk_keys(walk) } else { copy pit_keys }
+  for (key, action) in keys {
     if ui.is_pressed(key) { app.game.act(action) }
   }
 
@@ -31,7 +39,11 @@ pub fn show(edit app: App) {
 
 fn scene(app: App) -> Picture {
   var picture = Picture.new()
-  pit_scene.draw(edit picture, app.game)
+  match app.game.hands.walk {
+    some(walk) => walk_scene.draw(edit picture, app.game, walk)
+    none => pit_scene.draw(edit picture, app.game)
+  }
+
   picture.write_keys(23, [("q", "quit")])
   picture
 }

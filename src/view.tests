@@ -55,3 +55,49 @@ test "the fire goes on without any keys" {
   _ = player.wait(20)
   expect player.app.game.ticks == 20
 }
+
+const full_gauge = "[■■■■■■■■■■■■■■■■■■■■]"
+
+fn Player.dig_up_adas(edit self) -> Text {
+  go_to(edit @app.game, spot_of(@app.game, :ada))
+  @press("\r")
+}
+
+test "a potato is dropped only after the screen has shown a full gauge for nine ticks" {
+  var player = Player.new(), warnings = 0
+  var screen = player.dig_up_adas()
+  while screen.contains("Ada's potato\n") {
+    if screen.contains(full_gauge) and screen.contains("OW! TOSS!") { warnings += 1 }
+    screen = player.wait(1)
+  }
+
+  expect screen.contains("rolls away into the dirt") and warnings == 9
+}
+
+test "an arrow tosses only toward the free hand" {
+  var player = Player.new()
+  _ = player.dig_up_adas()
+  _ = player.press("\x1b[C")
+  expect player.app.game.hands.walk?.has_tossed == false
+  _ = player.press("\x1b[D")
+  expect player.app.game.hands.walk?.side == :left
+}
+
+test "Up blows, and then waits for a breath" {
+  var player = Player.new()
+  _ = player.dig_up_adas()
+  expect player.press("\x1b[A").contains("pfff")
+  expect player.wait(29).contains("breathing in")
+  expect player.wait(1).contains("blow on the free hand")
+}
+
+test "tossing with Space gets a potato to its plate" {
+  var player = Player.new()
+  _ = player.dig_up_adas()
+  for _ in 0..2 {
+    _ = player.wait(28)
+    _ = player.press(" ")
+  }
+
+  expect player.wait(25).contains("On the plate! Ada")
+}
