@@ -1,6 +1,7 @@
 // A Session runs the view with no terminal.
+import ./friends { Friend }
 import ./heat { degrees }
-import ./players { go_to, spot_of }
+import ./players { dig_up, go_to, juggle, spot_of, wait }
 
 type Player { app: App, session: ui.Session }
 
@@ -100,4 +101,34 @@ test "tossing with Space gets a potato to its plate" {
   }
 
   expect player.wait(25).contains("On the plate! Ada")
+}
+
+test "the last screen cuts open every potato once, and counts them" {
+  var player = Player.new()
+  wait(edit player.app.game, 1500)
+  dig_up(edit player.app.game, :cleo)
+  juggle(edit player.app.game)
+  dig_up(edit player.app.game, :esme)
+  wait(edit player.app.game, 100)
+  expect not player.press("c").contains("heart")
+
+  screen = player.wait(60)
+  lines = screen.lines()
+  expect lines[1].words().list() == ["Cleo", "Esme", "Ada", "Bo", "Dev"]
+  expect lines[2].words().list().join(" ") == "on a plate in the dirt" + " in the ash".repeat(3)
+  for depth in 0..5 {
+    words = lines[13 + depth].words().list()
+    for seat, friend in [Friend.cleo, :esme, :ada, :bo, :dev] {
+      expect words[2 * seat + 1] == "{player.app.game.potato_of(friend).layers[depth].doneness()}"
+    }
+  }
+
+  expect screen.contains("1 served, 1 dropped, 3 left in the ashes")
+}
+
+test "n lights a new fire, but only after the count" {
+  var player = Player.new()
+  expect player.press("cn").contains("SUPPER TIME")
+  _ = player.wait(60)
+  expect player.press("n").contains("Still buried: 5 potatoes") and player.app.seed == 2
 }
