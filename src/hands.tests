@@ -81,3 +81,20 @@ test "the next potato goes to the cooler hand" {
   hands.lift(60)
   expect hands.walk?.side == :left
 }
+
+// Acts on what the gauges showed 300 ms ago.
+fn juggle_like_a_person(distance: Distance, skin: Heat) -> Outcome {
+  var hands = walking(distance), seen = List<Hands>()
+  loop {
+    outcome = hands.carry(skin)
+    walk = hands.walk else return outcome
+    seen.push(hands)
+    earlier = seen.get(seen.size - 7) else continue
+    if earlier.walk?.side == walk.side and earlier.gauge(walk.side) >= 14 { hands.toss() }
+    if earlier.gauge(walk.side.other()) >= 10 { hands.blow() }
+  }
+}
+
+test "a person's reflexes can get any potato to the farthest plate" {
+  expect juggle_like_a_person(100, each(15, 100, 200, 300, 400) * degree) == :delivered
+}
