@@ -1,18 +1,38 @@
 // The state of the whole program, around the supper that's being played.
-import ./supper { Supper }
+import ./supper { Action, Supper }
 import ./table_scene { ticks_to_cut_all }
 
-pub data App { seed: Int, game: Supper, has_color: Bool, ticks_since_supper: Int = 0 }
+pub data App {
+  seed: Int,
+  game: Supper,
+  has_color: Bool,
+  is_paused: Bool = true,
+  has_ever_tossed: Bool = false,
+  ticks_since_supper: Int = 0,
+}
 
 pub fn App.new(seed: Int, has_color: Bool) -> App {
   App { seed, game: Supper.new(seed), has_color }
 }
 
+pub fn App.act(edit self, action: Action) {
+  if action is :toss { @has_ever_tossed = true }
+  @game.act(action)
+}
+
+// A new player gets time to look at the first potato that they lift.
+pub fn App.awaits_first_toss(self) -> Bool { @game.hands.walk is not none and not @has_ever_tossed }
+
 pub fn App.tick(edit self) {
+  if @awaits_first_toss() { return }
   if @game.is_over { @ticks_since_supper += 1 } else { @game.tick() }
 }
 
 pub fn App.has_counted(self) -> Bool { @ticks_since_supper >= ticks_to_cut_all }
 
 // The next seed follows from this one, so a whole sitting can be played again.
-pub fn App.light_another_fire(edit self) { self = App.new(@seed +% 1, @has_color) }
+pub fn App.light_another_fire(edit self) {
+  @seed = @seed +% 1
+  @game = Supper.new(@seed)
+  @ticks_since_supper = 0
+}

@@ -3,7 +3,8 @@ import extra/term_ui as ui
 import extra/tui { Key }
 import ./app { App }
 import ./hands { Walk }
-import ./picture { Picture, muted }
+import ./help_scene
+import ./picture { Picture, gold, muted, screen_columns, screen_rows }
 import ./pit_scene
 import ./supper { Action, ticks_per_second }
 import ./table_scene
@@ -30,32 +31,55 @@ fn walk_keys(walk: Walk) -> List<(Key, Action)> {
 // This runs again after every key or timer, so the state changes only inside a handler.
 pub fn show(edit app: App) {
   if ui.is_pressed(:char('q')) { ui.quit() }
-  keys = if app.game.hands.walk is some(walk) { walk_keys(walk) } else { copy pit_keys }
-  for (key, action) in keys {
-    if ui.is_pressed(key) { app.game.act(action) }
-  }
+  ui.with_size((columns, rows) => {
+    // Time stops on a screen that's too small, since a gauge could fill out of sight.
+    if columns < screen_columns or rows < screen_rows {
+      return ui.text(
+        "Paused. Supper needs {screen_columns} columns and {screen_rows} rows. q quits."
+      )
+    }
 
-  if app.has_counted() {
+    handle_events(edit app)
+    ui.canvas((edit frame) => scene(app).draw(edit frame, app.has_color))
+  })
+}
+
+fn handle_events(edit app: App) {
+  if app.is_paused {
+    if ui.is_pressed(:char(' ')) or ui.is_pressed(:char('p')) { app.is_paused = false }
+  } else if app.has_counted() {
     if ui.is_pressed(:char('n')) { app.light_another_fire() }
-  } else if ui.every("tick", tick) {
-    app.tick()
-  }
+  } else {
+    keys = if app.game.hands.walk is some(walk) { walk_keys(walk) } else { copy pit_keys }
+    for (key, action) in keys {
+      if ui.is_pressed(key) { app.act(action) }
+    }
 
-  ui.canvas((edit frame) => scene(app).draw(edit frame, app.has_color))
+    if ui.is_pressed(:char('p')) { app.is_paused = true }
+    if ui.every("tick", tick) { app.tick() }
+  }
 }
 
 fn scene(app: App) -> Picture {
   var picture = Picture.new()
-  if app.game.is_over {
+  if app.is_paused {
+    help_scene.draw(edit picture)
+    picture.write_keys(23, [("Space", "play"), ("q", "quit")])
+  } else if app.game.is_over {
     table_scene.draw(edit picture, app.game, app.ticks_since_supper)
     if app.has_counted() { picture.write_keys(23, [("n", "new fire"), ("q", "quit")]) }
     picture.center(66, 23, "seed {app.seed}", muted)
   } else if app.game.hands.walk is some(walk) {
     walk_scene.draw(edit picture, app.game, walk)
-    picture.write_keys(23, [("q", "quit")])
+    if app.awaits_first_toss() {
+      picture.center(40, 9, "Toss with Space before a gauge fills, and blow with Up.")
+      picture.center(40, 10, "This once, time waits for your first toss.", gold)
+    }
+
+    picture.write_keys(23, [("p", "pause"), ("q", "quit")])
   } else {
     pit_scene.draw(edit picture, app.game)
-    picture.write_keys(23, [("c", "call supper now"), ("q", "quit")])
+    picture.write_keys(23, [("c", "call supper now"), ("p", "pause and help"), ("q", "quit")])
   }
 
   picture

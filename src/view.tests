@@ -5,9 +5,15 @@ import ./players { dig_up, go_to, juggle, spot_of, wait }
 
 type Player { app: App, session: ui.Session }
 
+fn Player.beginner() -> Player {
+  Player { app: App.new(1, true), session: ui.Session.new((80, 24)) }
+}
+
+// One who is past the help, and has juggled before.
 fn Player.new() -> Player {
-  var player = Player { app: App.new(1, true), session: ui.Session.new((80, 24)) }
-  _ = player.look()
+  var player = Player.beginner()
+  player.app.has_ever_tossed = true
+  _ = player.press(" ")
   player
 }
 
@@ -131,4 +137,59 @@ test "n lights a new fire, but only after the count" {
   expect player.press("cn").contains("SUPPER TIME")
   _ = player.wait(60)
   expect player.press("n").contains("Still buried: 5 potatoes") and player.app.seed == 2
+}
+
+test "the fire waits while the help is shown, at the start or after p" {
+  var player = Player.beginner()
+  expect player.wait(5).contains("nobody remembers where") and player.app.game.ticks == 0
+  _ = player.press(" ")
+  _ = player.wait(3)
+  _ = player.press("p\rc")
+  expect player.wait(5).contains("nobody remembers where") and player.app.game.ticks == 3
+  expect player.press("p").contains("Still buried")
+}
+
+test "time waits for a beginner's first toss" {
+  var player = Player.beginner()
+  _ = player.press(" ")
+  _ = player.dig_up_adas()
+  expect player.wait(70).contains("time waits") and player.app.game.hands.gauge(:right) == 0
+  _ = player.press(" ")
+  expect not player.wait(10).contains("time waits") and player.app.game.hands.gauge(:left) > 0
+}
+
+test "no gauge fills on a screen that's too small to show it" {
+  var player = Player.new()
+  _ = player.dig_up_adas()
+  player.session.resize(each((79, 24), (80, 23)))
+
+  // The view learns its size from layout, which comes after a tick that's due at that same moment.
+  var stopped = copy player.app.game
+  stopped.tick()
+  expect player.wait(100).contains("needs 80 columns") and player.app.game == stopped
+  player.session.resize((80, 24))
+  _ = player.look()
+  expect player.wait(10).contains("[■■■")
+}
+
+test "the gauges read the same without color" {
+  var player = Player.new()
+  player.app.has_color = false
+  _ = player.dig_up_adas()
+  expect player.wait(55).contains(full_gauge)
+}
+
+test "any keys can be pressed on a screen of any size" (size: (u8, u8), choices: List<u8>) {
+  set_time_limit(120s)
+  var player = Player.new()
+  go_to(edit player.app.game, spot_of(player.app.game, :ada))
+  for choice in choices.first_items(12) {
+    events = player.session.active_events()
+    player.session.send_event(events[choice % events.size])
+    _ = player.wait(1)
+  }
+
+  player.session.resize((Int(size.0), Int(size.1)))
+  _ = player.press("q")
+  expect player.session.has_quit()
 }

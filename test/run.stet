@@ -25,13 +25,16 @@ fn main() {
     input_permit: exec.any_input(),
   }
 
-  // To pass arguments, write "{program} ARG" in place of `program`.
   :started(child) = exec.start(program, options) else panic("it didn't start")
   terminal = Exec.stream(child, :input) else panic("it has no terminal")
   var screen = tui.Pane.new(80, 24, 0)
+  wait_for(terminal, edit screen, "nobody remembers where")
+  terminal.add(" ".bytes)
   wait_for(terminal, edit screen, "Still buried: 5 potatoes")
   terminal.add("r".bytes)
   wait_for(terminal, edit screen, "The rake is down")
+  terminal.add("c".bytes)
+  wait_for(terminal, edit screen, "0 served, 0 dropped, 5 left in the ashes")
   terminal.add("q".bytes)
 
   // Read to the end, since it can't end while the terminal's buffer is full.
