@@ -1,5 +1,7 @@
 // Juggling. The player walks only while a hand holds the potato, and that heats the palm. A toss
 // rests the palm, but each catch stings, so tossing as fast as possible doesn't help.
+must only panic explicitly
+
 import ./heat { Heat, degree }
 
 // The gauge of each palm has this many cells on the screen.
@@ -55,6 +57,10 @@ pub type Hands {
     walk.is_held()
       and @palms[Int(walk.side)] >= min(walk.steps * least_scald, full_palm)
       and walk.steps * least_scald < full_palm + least_scald
+  }
+  // Only a toss counts as one.
+  claim every method except [toss] {
+    if @walk is some(now) and now.has_tossed { old @walk is some(was) and was.has_tossed }
   }
 
 pub fn Hands.new() -> Hands { Hands {} }

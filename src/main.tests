@@ -36,3 +36,18 @@ test "it says so if there's no terminal" {
   Terminal.attached = false
   expect main() == 1 and Log.lines.any(line => line.contains("can't use the terminal"))
 }
+
+test "a supper that's left alone ends when the fire does" {
+  set_time_limit(120s)
+  run_as_written()
+  Env.arguments = ["--seed", "7"]
+  Stdin.after(1s, " ")
+  Stdin.after(5m, "q")
+  expect main() == 0 and Log.lines.is_empty()
+  expect Stdout.out.contains("FIRE") and Stdout.out.contains("sandwiches?")
+}
+
+test "a seed that isn't a number is refused" {
+  Env.arguments = ["--seed", "spud"]
+  expect main() == 2
+}

@@ -1,5 +1,7 @@
 // The fire pit: a grid of patches of ash. Embers warm the patch that they lie on as they burn away,
 // and its heat spreads to the patches beside it.
+must only panic explicitly
+
 import random
 import ./heat { Heat, ember_heat, night_air }
 
@@ -62,6 +64,8 @@ pub type Pit {
   pub readonly heat: [Heat; patch_count] = [night_air; patch_count],
   pub readonly embers: [Embers; patch_count] = [0; patch_count],
 }
+  // Nothing feeds the fire.
+  claim every method { @embers.sum() <= (old @embers).sum() }
 
 pub fn Pit.cold() -> Pit { Pit {} }
 

@@ -1,4 +1,6 @@
 // A potato is five layers, from the skin to the heart. Heat creeps from each to the next.
+must only panic explicitly
+
 import ./heat { Heat, degree, night_air }
 
 pub const layer_count = 5

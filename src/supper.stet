@@ -1,5 +1,7 @@
 // One evening at the fire: where every potato is, and all that the player can do. There are no
 // ports here, so the same seed and the same actions always give the same supper.
+must only panic explicitly
+
 import random
 import ./friends { Friend, friend_count }
 import ./hands { Hands, gauge_cells }

@@ -1,4 +1,6 @@
 // The final count.
+must only panic explicitly
+
 import ./friends { Friend, friend_count }
 import ./supper { Supper }
 
