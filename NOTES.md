@@ -14,3 +14,21 @@
 4. No potato reaches a plate without being tossed.
 5. Every buried potato appears exactly once in the final count.
 6. Raking neither makes nor loses embers, and the fire only ever dies down.
+
+## Other rules
+- A potato belongs to one friend and goes to that friend's plate. Ada's is the nearest, and Esme's
+  the farthest.
+- A bigger potato takes longer to heat through.
+- A lifted potato goes on cooking from its own heat as it cools, until supper ends.
+- Supper ends when no potato is left buried, the last ember is gone, or the player calls it, but
+  never during a walk. The fire burns on during a walk.
+- Digging lets half of a patch's heat out, whether or not a potato is there.
+- A reading stays on the pit until that patch is probed again. The numbers of lumps stay up to date.
+- A patch holds only so many embers, and the rake leaves behind what doesn't fit. One big heap
+  outlasts several thin ones.
+- A catch never misses. With a full gauge the player stops walking, and has 0.45 s to toss.
+- After blowing, the player needs 1.5 s to breathe in.
+- Time stops during the help, on a terminal that's too small, and from the first lift of a sitting
+  until the first toss.
+- A new fire takes the next seed. The last screen shows the seed.
+- With fewer than 256 colors, or NO_COLOR, the pictures are drawn in shades.

@@ -84,7 +84,7 @@ fn draw_stone(edit picture: Picture, left: Int, top: Int, size: (Int, Int)) {
   picture.oval(left, top, size, (_, y, out) => mix(stone, night, 0.4 * out * out + 0.06 * F64(y)))
 }
 
-// Blends the heat of the four nearest patches, so that the glow has no seams.
+// Averages the heat over a patch's width around the pixel, so that the glow has no seams.
 fn ash_color(fire: Pit, x: Int, y: Int) -> Rgb {
   var total = 0
   for down in -2..=3 {
