@@ -49,6 +49,17 @@ test "a fire that's left alone dies in three to four minutes" {
   expect pit.is_dead()
 }
 
+test "one big heap outlasts the same embers in thin ones" {
+  var big = with_heap(middle, full_heap), thin = Pit {}
+  for i in 0..4 { thin.embers[i] = full_heap / 4 }
+  while not thin.is_dead() {
+    big.tick()
+    thin.tick()
+  }
+
+  expect big.embers_at(middle) > full_heap / 4
+}
+
 test "any pit can take a tick, with its heat staying in range" (start: Pit) {
   var pit = copy start
   pit.tick()
