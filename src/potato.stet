@@ -35,7 +35,11 @@ pub type Potato {
   pub readonly layers: [Layer; layer_count] = [Layer {}; layer_count],
 }
 
-pub fn Potato.new(build: Build) -> Potato { Potato { build } }
+pub fn Potato.new(build: Build) -> Potato {
+  claim every layer in result.layers { layer.heat == night_air and layer.doneness() is :raw }
+
+  Potato { build }
+}
 
 pub fn Layer.doneness(self) -> Doneness {
   if @cooking < fluffy_from { :raw } else if @cooking < burnt_from { :fluffy } else { :burnt }
@@ -67,15 +71,20 @@ fn Layer.between(self, outer: Heat, inner: Heat, slowness: Slowness) -> Layer {
   Layer { heat, cooking: min(@cooking + cooking_rate(heat), charcoal) }
 }
 
-// Whether `after` is `before` after a tick in `around`: no layer is hotter than all that touched
-// it, and each has cooked by its own heat.
+// Whether `after` is `before` after a tick in `around`: no layer is hotter or colder than all that
+// touched it, each has followed its two sides if they differ from it by a degree in all, and each
+// has cooked by its own heat.
 pub spec fn is_baked_fairly(before: Potato, after: Potato, around: Heat) -> Bool {
   every depth in 0..layer_count {
     was = before.layers[depth]
     now = after.layers[depth]
     outside = if depth == 0 { around } else { before.layers[depth - 1].heat }
     inside = if depth == layer_count - 1 { was.heat } else { before.layers[depth + 1].heat }
+    pull = (outside - was.heat) + (inside - was.heat)
     (now.heat <= was.heat or now.heat <= outside or now.heat <= inside)
+      and (now.heat >= was.heat or now.heat >= outside or now.heat >= inside)
+      and (pull < degree or now.heat > was.heat)
+      and (pull > -degree or now.heat < was.heat)
       and now.cooking == min(was.cooking + cooking_rate(now.heat), charcoal)
   }
 }
@@ -88,6 +97,7 @@ pub spec fn is_no_less_cooked(before: Potato, after: Potato) -> Bool {
 pub fn Potato.bake(edit self, around: Heat) {
   claim is_baked_fairly(old self, self, around)
   claim is_no_less_cooked(old self, self)
+  claim @build == old @build
 
   before = @layers
   for depth in 0..layer_count {
@@ -98,5 +108,7 @@ pub fn Potato.bake(edit self, around: Heat) {
 }
 
 pub fn Potato.count(self, doneness: Doneness) -> Int {
+  claim 0 <= result <= layer_count
+
   @layers.count(layer => layer.doneness() == doneness)
 }
