@@ -2,7 +2,7 @@
 // rests the palm, but each catch stings, so tossing as fast as possible doesn't help.
 must only panic explicitly
 
-import ./heat { Heat, degree }
+import ./heat { Heat, degree, night_air }
 
 // The gauge of each palm has this many cells on the screen.
 pub const gauge_cells = 20
@@ -58,6 +58,19 @@ pub type Hands {
       and @palms[Int(walk.side)] >= min(walk.steps * least_scald, full_palm)
       and walk.steps * least_scald < full_palm + least_scald
   }
+  // Only time makes a step or a wince, or heats a palm.
+  claim every method except [carry, lift] {
+    if old @walk is some(was) {
+      @walk is some(now)
+        and (now.distance, now.steps) == (was.distance, was.steps)
+        and now.ticks_wincing <= was.ticks_wincing
+    } else {
+      @walk is none
+    }
+  }
+  claim every method except [carry] {
+    every i in 0..2 { @palms[i] <= (old @palms)[i] }
+  }
   // Only a toss counts as one.
   claim every method except [toss] {
     if @walk is some(now) and now.has_tossed { old @walk is some(was) and was.has_tossed }
@@ -69,18 +82,31 @@ pub fn Hands.new() -> Hands { Hands {} }
 pub fn Hands.gauge(self, side: Side) -> Int {
   claim 0 <= result <= gauge_cells
 
+  // It shows this palm's heat, rounded down, so it's full only if the palm can take no more.
+  claim result * full_palm <= @palms[Int(side)] * gauge_cells < (result + 1) * full_palm
+
   @palms[Int(side)] * gauge_cells / full_palm
 }
 
 // Picks up a potato in the cooler hand.
 pub fn Hands.lift(edit self, distance: Distance) {
   claim @walk is some(walk) and walk.steps == 0 and walk.ticks_wincing == 0 and not walk.has_tossed
+  claim @walk is some(walk) and walk.distance == distance and @palms == old @palms
 
   @walk = Walk { distance, side: if @gauge(:left) < @gauge(:right) { :left } else { :right } }
 }
 
 // Does nothing unless a hand holds the potato.
 pub fn Hands.toss(edit self) {
+  // A toss always ends a wince, however late it comes, but it cools nothing by itself.
+  claim if old @walk is some(was) and was.is_held() {
+    @walk is some(now) and now.side != was.side and not now.is_held() and now.ticks_wincing == 0
+  } else {
+    @walk == old @walk
+  }
+
+  claim @palms == old @palms
+
   walk = @walk else return
   if not walk.is_held() { return }
   @walk = Walk {
@@ -94,6 +120,10 @@ pub fn Hands.toss(edit self) {
 
 // Blows on the free palm, if the player has any breath.
 pub fn Hands.blow(edit self) {
+  claim @walk == old @walk
+  claim if @walk is some(walk) { @palms[Int(walk.side)] == (old @palms)[Int(walk.side)] }
+  claim if old @ticks_to_breath > 0 { self == old self }
+
   walk = @walk else return
   if @ticks_to_breath > 0 { return }
   edit palm = @palms[Int(walk.side.other())]
@@ -101,9 +131,26 @@ pub fn Hands.blow(edit self) {
   @ticks_to_breath = breath_ticks
 }
 
+// Whether each palm in `after` is as it should be a tick after `before`. One that holds a potato
+// heats by that potato's skin, and one that catches it is stung. An empty one cools, but more
+// slowly than the coldest potato heats it.
+pub spec fn are_palms_fair(before: Hands, after: Hands, skin: Heat) -> Bool {
+  every side: Side {
+    was = before.palms[Int(side)]
+    now = after.palms[Int(side)]
+    if before.walk is some(walk) and walk.side == side and walk.ticks_to_land <= 1 {
+      gain = if walk.ticks_to_land == 1 { catch_sting } else { least_scald + skin / (10 * degree) }
+      now == min(was + gain, full_palm)
+    } else {
+      (now < was or now == 0) and was - now < least_scald
+    }
+  }
+}
+
 // Lets a tick pass with nothing to carry.
 pub fn Hands.rest(edit self) {
   require @walk is none
+  claim are_palms_fair(old self, self, night_air)
 
   for edit palm in @palms { palm = cooled(palm) }
   @ticks_to_breath = max(@ticks_to_breath - 1, 0)
@@ -113,6 +160,7 @@ pub fn Hands.rest(edit self) {
 pub fn Hands.carry(edit self, skin: Heat) -> Outcome {
   require @walk is not none
   claim (@walk is not none) == (result is :on_the_way)
+  claim are_palms_fair(old self, self, skin)
 
   // The potato is dropped just when its hand has winced for the whole time, with its gauge full.
   claim if old @walk is some(was) {
@@ -122,6 +170,18 @@ pub fn Hands.carry(edit self, skin: Heat) -> Outcome {
 
   claim if old @walk is some(was) and @walk is some(now) {
     now.ticks_wincing <= was.ticks_wincing + 1
+  }
+
+  // The player takes one step in a tick, just if a hand holds the potato and its gauge isn't full.
+  claim if old @walk is some(was) {
+    takes_step = was.is_held() and (old self).gauge(was.side) < gauge_cells
+    steps = was.steps + if takes_step { 1 } else { 0 }
+    if @walk is some(now) {
+      (now.steps, now.distance, now.side) == (steps, was.distance, was.side)
+        and steps < was.distance
+    } else {
+      result is :dropped or steps >= was.distance
+    }
   }
 
   // It reaches the plate only at the end of the walk, and only if it has been tossed.

@@ -1,5 +1,3 @@
-import ./heat { night_air }
-
 const hot = 150 * degree
 
 fn walking(distance: Distance) -> Hands {
