@@ -37,6 +37,32 @@ pub type Supper {
 }
   // The hands have one potato during a walk, and otherwise none.
   claim @places.count(place => place is :in_hand) == if @hands.walk is none { 0 } else { 1 }
+  // The walk is as long as the way to the owner's plate.
+  claim every friend: Friend {
+    if @places[Int(friend)] is :in_hand {
+      @hands.walk is some(walk) and walk.distance == friend.distance
+    }
+  }
+  // No two potatoes share a patch, so none can hide under another.
+  claim every j in 0..friend_count {
+    every i in 0..j { @places[i] is not :buried(_) or @places[i] != @places[j] }
+  }
+  // A potato goes from its patch to the hands, and from there to a plate or the dirt for good.
+  claim every method {
+    every i in 0..friend_count {
+      @places[i] == (old @places)[i] or match (old @places)[i] {
+        :buried(spot) => @places[i] is :in_hand and spot == old @stick.spot
+        :in_hand => @places[i] is :on_plate | :in_dirt
+        :on_plate | :in_dirt => false
+      }
+    }
+  }
+  // Only digging unearths one.
+  claim every method except [act, dig] {
+    every i in 0..friend_count {
+      (old @places)[i] is not :buried(_) or @places[i] == (old @places)[i]
+    }
+  }
   // Supper never ends in the middle of a walk.
   claim if @is_over { @hands.walk is none }
   // A potato lands in the dirt only from a hand whose gauge is already full.
@@ -63,6 +89,8 @@ pub type Supper {
   }
 
 pub fn Supper.new(seed: Int) -> Supper {
+  claim not result.is_over and every place in result.places { place is :buried(_) }
+
   var rng = random.new(seed)
   spots = rng.sample(all_spots, friend_count)
   var potatoes = [Potato.new(:plump); friend_count], places = [Place.in_hand; friend_count]
@@ -100,6 +128,15 @@ pub fn Supper.heat_around(self, place: Place) -> Heat {
 pub fn Supper.act(edit self, action: Action) {
   // Only time cooks a potato.
   claim @potatoes == old @potatoes
+
+  // Digging with free hands always lifts the potato under the stick, and no other action moves one.
+  claim every i in 0..friend_count {
+    is_dug = action is :dig
+      and not old @is_over
+      and old @hands.walk is none
+      and (old @places)[i] == :buried(old @stick.spot)
+    @places[i] == if is_dug { Place.in_hand } else { (old @places)[i] }
+  }
 
   if @is_over { return }
   match action {

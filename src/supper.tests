@@ -73,6 +73,13 @@ test "a potato that's juggled reaches its owner's plate" {
   expect game.place_of(friend) == :on_plate and game.news == :served(friend)
 }
 
+test "each plate is ten steps farther than the last, from Ada's to Esme's" {
+  (friend, distance) = each((Friend.ada, 60), (:bo, 70), (:cleo, 80), (:dev, 90), (:esme, 100))
+  var game = Supper.new(1)
+  dig_up(edit game, friend)
+  expect game.hands.walk?.distance == distance
+}
+
 test "a potato that's only held ends in the dirt, and the stick waits till then" {
   var game = Supper.new(1)
   dig_up(edit game, :bo)
