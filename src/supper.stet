@@ -6,7 +6,7 @@ import random
 import ./friends { Friend, friend_count }
 import ./hands { Hands, gauge_cells }
 import ./heat { Heat, night_air }
-import ./pit { Direction, Pit, Spot, all_spots, patch_count }
+import ./pit { Direction, Pit, Spot, all_spots, has_burned_on, patch_count }
 import ./potato { Build, Potato, heart, is_baked_fairly, is_no_less_cooked, skin }
 
 pub const ticks_per_second = 20
@@ -83,6 +83,13 @@ pub type Supper {
       }
     }
   }
+  // The fire only ever dies down, and only time burns it.
+  claim every method { @pit.embers.sum() <= (old @pit).embers.sum() }
+  claim every method except [tick] { @pit.embers.sum() == (old @pit).embers.sum() }
+  // Only time cooks a potato or heats a patch.
+  claim every method except [tick] {
+    @potatoes == old @potatoes and every i in 0..patch_count { @pit.heat[i] <= (old @pit).heat[i] }
+  }
   // Cooking never reverses, whatever the player does.
   claim every method {
     every i in 0..friend_count { is_no_less_cooked((old @potatoes)[i], @potatoes[i]) }
@@ -121,13 +128,31 @@ pub fn Supper.lumps_around(self, spot: Spot) -> Int {
 
 // The heat of whatever touches a potato in this place.
 pub fn Supper.heat_around(self, place: Place) -> Heat {
+  claim result == if place is :buried(spot) { @pit.heat[spot.index()] } else { night_air }
+
   if place is :buried(spot) { @pit.heat_at(spot) } else { night_air }
 }
 
 // The stick is put down while a potato is being carried.
 pub fn Supper.act(edit self, action: Action) {
-  // Only time cooks a potato.
-  claim @potatoes == old @potatoes
+  claim if old @is_over { self == old self }
+
+  // Embers move only under a lowered rake, from the patch that it leaves to the one that it enters.
+  claim every i in 0..patch_count {
+    (was, now) = ((old @pit).embers[i], @pit.embers[i])
+    now == was
+      or (old @stick.pose is :raking
+        and action is :move(_)
+        and i == if now < was { (old @stick.spot).index() } else { @stick.spot.index() })
+  }
+
+  // Only digging lets heat out, and only from the patch under the stick.
+  claim every i in 0..patch_count {
+    @pit.heat[i] == (old @pit).heat[i] or (action is :dig and i == @stick.spot.index())
+  }
+
+  // The player can call supper whenever the hands are empty, and no other action ends it.
+  claim @is_over == (old @is_over or (action is :call_supper and old @hands.walk is none))
 
   // Digging with free hands always lifts the potato under the stick, and no other action moves one.
   claim every i in 0..friend_count {
@@ -180,6 +205,15 @@ pub fn Supper.tick(edit self) {
   claim old @is_over or every i in 0..friend_count {
     is_baked_fairly((old @potatoes)[i], @potatoes[i], (old self).heat_around((old @places)[i]))
   }
+
+  // The fire burns on in every tick, even during a walk, until supper ends. Then all stands still.
+  claim if old @is_over { self == old self } else { has_burned_on(old @pit, @pit) }
+
+  // Supper ends just when the hands are empty, and the embers or the buried potatoes are all gone.
+  claim old @is_over
+    or @is_over
+      == (@hands.walk is none
+        and (@pit.embers.all(heap => heap == 0) or @places.all(place => place is not :buried(_))))
 
   if @is_over { return }
   for i in 0..friend_count { @potatoes[i].bake(@heat_around(@places[i])) }
