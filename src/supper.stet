@@ -4,7 +4,7 @@ must only panic explicitly
 
 import random
 import ./friends { Friend, friend_count }
-import ./hands { Hands, gauge_cells }
+import ./hands { Hands, Side, Walk, are_palms_fair, gauge_cells }
 import ./heat { Heat, night_air }
 import ./pit { Direction, Pit, Spot, all_spots, has_burned_on, patch_count }
 import ./potato { Build, Potato, heart, is_baked_fairly, is_no_less_cooked, skin }
@@ -65,14 +65,21 @@ pub type Supper {
   }
   // Supper never ends in the middle of a walk.
   claim if @is_over { @hands.walk is none }
-  // A potato lands in the dirt only from a hand whose gauge is already full.
+  // A potato lands in the dirt only from a hand whose gauge has been full for eight ticks already.
   claim every method {
     every i in 0..friend_count {
       if @places[i] is :in_dirt and (old @places)[i] is not :in_dirt {
         old @hands.walk is some(walk)
           and walk.is_held()
           and (old @hands).gauge(walk.side) == gauge_cells
+          and walk.ticks_wincing >= 8
       }
+    }
+  }
+  // Those are counted one to a tick, and from nothing at the start of each walk.
+  claim every method {
+    if @hands.walk is some(now) {
+      now.ticks_wincing <= if old @hands.walk is some(was) { was.ticks_wincing + 1 } else { 0 }
     }
   }
   // A potato reaches a plate only from the hands, after a toss.
@@ -151,6 +158,15 @@ pub fn Supper.act(edit self, action: Action) {
     @pit.heat[i] == (old @pit).heat[i] or (action is :dig and i == @stick.spot.index())
   }
 
+  // No action heats a palm, takes a step or brings a drop nearer, and only tossing is a toss.
+  claim every side: Side { @hands.gauge(side) <= (old @hands).gauge(side) }
+  claim if @hands.walk is some(now) {
+    was = old @hands.walk else Walk { distance: now.distance }
+    now.steps == was.steps
+      and now.ticks_wincing <= was.ticks_wincing
+      and now.has_tossed == (was.has_tossed or (action is :toss and old @hands.walk is not none))
+  }
+
   // The player can call supper whenever the hands are empty, and no other action ends it.
   claim @is_over == (old @is_over or (action is :call_supper and old @hands.walk is none))
 
@@ -206,6 +222,24 @@ pub fn Supper.tick(edit self) {
     is_baked_fairly((old @potatoes)[i], @potatoes[i], (old self).heat_around((old @places)[i]))
   }
 
+  // A palm is heated by the skin of the potato that it holds, and otherwise cools.
+  claim every i in 0..friend_count {
+    if (old @places)[i] is :in_hand {
+      are_palms_fair(old @hands, @hands, @potatoes[i].layers[0].heat)
+    }
+  }
+
+  claim if not old @is_over and old @hands.walk is none {
+    are_palms_fair(old @hands, @hands, night_air)
+  }
+
+  // A potato reaches its plate only with the last step of the whole way there.
+  claim every friend: Friend {
+    if (old self).place_of(friend) is :in_hand and @place_of(friend) is :on_plate {
+      old @hands.walk is some(walk) and walk.steps + 1 >= friend.distance
+    }
+  }
+
   // The fire burns on in every tick, even during a walk, until supper ends. Then all stands still.
   claim if old @is_over { self == old self } else { has_burned_on(old @pit, @pit) }
 
@@ -239,7 +273,13 @@ fn Supper.warm_stick(edit self) {
 
 fn Supper.carry_to(edit self, friend: Friend) {
   require @place_of(friend) is :in_hand
+  claim every i in 0..friend_count {
+    if (old @places)[i] is :in_hand {
+      are_palms_fair(old @hands, @hands, @potatoes[i].layers[0].heat)
+    }
+  }
 
+  prove every i in 0..friend_count { @places[i] is not :in_hand or i == Int(friend) }
   match @hands.carry(@potato_of(friend).layers[skin].heat) {
     :on_the_way => {}
     :delivered => (@places[Int(friend)], @news) = (:on_plate, :served(friend))
