@@ -97,6 +97,12 @@ pub type Supper {
   claim every method except [tick] {
     @potatoes == old @potatoes and every i in 0..patch_count { @pit.heat[i] <= (old @pit).heat[i] }
   }
+  // A reading changes only where the stick is probing.
+  claim every method {
+    every i in 0..patch_count {
+      @readings[i] == (old @readings)[i] or (@stick.pose is :probing and i == @stick.spot.index())
+    }
+  }
   // Cooking never reverses, whatever the player does.
   claim every method {
     every i in 0..friend_count { is_no_less_cooked((old @potatoes)[i], @potatoes[i]) }
@@ -104,6 +110,7 @@ pub type Supper {
 
 pub fn Supper.new(seed: Int) -> Supper {
   claim not result.is_over and every place in result.places { place is :buried(_) }
+  claim every reading in result.readings { reading is none }
 
   var rng = random.new(seed)
   spots = rng.sample(all_spots, friend_count)
@@ -216,6 +223,19 @@ fn Supper.dig(edit self) {
   }
 }
 
+spec fn Supper.heat_at_tip(self) -> Int {
+  match @places.find(:buried(@stick.spot)) {
+    some(i) => @potatoes[i].layers[potato.layer_count - 1].heat
+    none => @pit.heat[@stick.spot.index()]
+  }
+}
+
+// Whether a reading went at least a fifth of the way to `goal`, and not past it. Rounding may leave
+// it a few thousandths of a degree short.
+spec fn closes_in(was: Int, now: Int, goal: Int) -> Bool {
+  min(was, goal) <= now <= max(was, goal) and 5 * (goal - now).abs() <= 4 * (goal - was).abs() + 5
+}
+
 pub fn Supper.tick(edit self) {
   // Every potato is baked by the ash that it lies in, or else cooled by the night.
   claim old @is_over or every i in 0..friend_count {
@@ -238,6 +258,12 @@ pub fn Supper.tick(edit self) {
     if (old self).place_of(friend) is :in_hand and @place_of(friend) is :on_plate {
       old @hands.walk is some(walk) and walk.steps + 1 >= friend.distance
     }
+  }
+
+  // A probe closes in on the heart of the potato that it's in, or else on the ash, and is recorded.
+  claim if not old @is_over and @stick.pose is :probing {
+    @reading_at(@stick.spot) == @stick.heat
+      and closes_in(old @stick.heat, @stick.heat, @heat_at_tip())
   }
 
   // The fire burns on in every tick, even during a walk, until supper ends. Then all stands still.
