@@ -18,6 +18,9 @@ pub fn Tally.of(game: Supper) -> Tally {
   claim every friend in result.in_dirt { game.place_of(friend) is :in_dirt }
   claim every friend in result.in_ashes { game.place_of(friend) is :buried(_) }
 
+  // Every fluffy layer on a plate scores a point, and nothing else does.
+  claim result.score(game) == Friend.all.sum(friend => points_for(game, friend))
+
   var tally = Tally { on_plates: [], in_dirt: [], in_ashes: [] }
   for at, friend in Friend.all {
     invariant every other: Friend {
@@ -25,6 +28,8 @@ pub fn Tally.of(game: Supper) -> Tally {
     }
 
     invariant tally.everyone().size == at
+    invariant tally.on_plates.sum(other => fluffy_layers(game, other))
+      == Friend.all[..at].sum(other => points_for(game, other))
 
     match game.place_of(friend) {
       :on_plate => tally.on_plates.push(friend)
@@ -41,5 +46,15 @@ pub fn Tally.everyone(self) -> List<Friend> { @on_plates + @in_dirt + @in_ashes 
 
 // A point for each fluffy layer that reached a plate.
 pub fn Tally.score(self, game: Supper) -> Int {
+  claim result == @on_plates.sum(friend => fluffy_layers(game, friend))
+
   @on_plates.sum(friend => game.potato_of(friend).count(:fluffy))
+}
+
+spec fn fluffy_layers(game: Supper, friend: Friend) -> Int {
+  game.potatoes[Int(friend)].layers.count(layer => layer.doneness() is :fluffy)
+}
+
+spec fn points_for(game: Supper, friend: Friend) -> Int {
+  if game.places[Int(friend)] is :on_plate { fluffy_layers(game, friend) } else { 0 }
 }
