@@ -1,7 +1,9 @@
 // A Session runs the view with no terminal.
+import extra/tui { Frame }
 import ./friends { Friend }
 import ./heat { degrees }
 import ./players { dig_up, go_to, juggle, spot_of, wait }
+import ./screens { Screen }
 
 type Player { app: App, session: ui.Session }
 
@@ -17,9 +19,11 @@ fn Player.new() -> Player {
   player
 }
 
-fn Player.look(edit self) -> Text {
-  @session.render((edit provider) => with ui.View = edit provider { show(edit @app) }).text()
+fn Player.frame(edit self) -> Frame {
+  @session.render((edit provider) => with ui.View = edit provider { show(edit @app) })
 }
+
+fn Player.look(edit self) -> Text { @frame().text() }
 
 fn Player.press(edit self, keys: Str) -> Text {
   @session.send_keys(keys)
@@ -79,6 +83,74 @@ test "a potato is dropped only after the screen has shown a full gauge for nine 
   }
 
   expect screen.contains("rolls away into the dirt") and warnings == 9
+}
+
+type Ticks = Int where 1 <= it <= 40
+type Juggle = hold(Ticks) | toss | blow | pause | shrink | stall
+type Juggles = List<Juggle> where it.size <= 8
+
+// A player who knows nothing but the screen. `warnings` counts the latest frames in a row that had
+// a full gauge under the potato.
+type Watcher { player: Player, warnings: Int = 0 }
+
+// Looks at each frame, and then lets this much time pass.
+fn Watcher.watch(edit self, frames: Int, time: Duration = 50ms) {
+  for _ in 0..frames {
+    screen = Screen.of(@player.frame())
+    if screen.gauges().is_empty() { return }
+    is_warned = screen.gauge_under_potato() is some(gauge) and gauge.is_full()
+    @warnings = if is_warned { @warnings + 1 } else { 0 }
+    @player.session.advance(time)
+  }
+
+  _ = @player.frame()
+}
+
+// Digs up Esme's potato, juggles, and then only holds on.
+fn watch_walk(juggles: [Juggle]) -> Watcher {
+  var watcher = Watcher { player: Player.new() }
+  dig_up(edit watcher.player.app.game, :esme)
+  _ = watcher.player.look()
+  for juggle in juggles {
+    match juggle {
+      :hold(ticks) => watcher.watch(ticks)
+      :toss => _ = watcher.player.press(" ")
+      :blow => _ = watcher.player.press("\x1b[A")
+      :stall => watcher.watch(1, 5s)  // As after Ctrl-Z, or on a slow connection.
+      :pause => {
+        _ = watcher.player.press("p")
+        _ = watcher.player.wait(10)
+        _ = watcher.player.press("p")
+      }
+      :shrink => {
+        watcher.player.session.resize((80, 20))
+        _ = watcher.player.look()
+        _ = watcher.player.wait(10)
+        watcher.player.session.resize((80, 24))
+      }
+    }
+
+    if watcher.player.app.game.hands.walk is none { break }
+  }
+
+  watcher.watch(100)
+  watcher
+}
+
+test "no pause, small screen or stall shortens the warning under either hand" {
+  first_hand: List<Juggle> = [:hold(40), :hold(11)]
+  second_hand: List<Juggle> = [:hold(1), :toss, :hold(40), :hold(12)]
+  var juggles = each(first_hand, second_hand)
+  juggles.push(each(Juggle.pause, :shrink, :stall, :blow))
+  watcher = watch_walk(juggles)
+  expect watcher.player.app.game.place_of(:esme) == :in_dirt and watcher.warnings == 9
+}
+
+test "however it's juggled, a potato falls only after nine frames of warning" (juggles: Juggles) {
+  set_time_limit(120s)
+  watcher = watch_walk(juggles)
+  place = watcher.player.app.game.place_of(:esme)
+  expect place == :on_plate or (place == :in_dirt and watcher.warnings == 9)
 }
 
 test "an arrow tosses only toward the free hand" {

@@ -1,0 +1,73 @@
+// Reads a drawn frame back as a player sees it, for the tests to share.
+import extra/tui { Color, Frame, Style }
+import ./picture { Picture, Rgb, night }
+
+data Cell { char: Char, style: Style }
+pub type Screen { rows: List<List<Cell>> }
+
+pub fn Screen.of(frame: Frame) -> Screen {
+  var rows = List<List<Cell>>()
+  for runs in frame.runs() {
+    var row =
+      runs.flat_map(run => run.text.char_list().map(char => Cell { char, style: run.style }))
+    row.grow_to(frame.columns, Cell { char: ' ', style: Style {} })
+    rows.push(row)
+  }
+
+  Screen { rows }
+}
+
+// What a terminal of 80 by 24 shows of a scene.
+pub fn Screen.showing(has_color: Bool, scene: fn(edit Picture)) -> Screen {
+  var picture = Picture.new(), frame = Frame.new((80, 24))
+  scene(edit picture)
+  picture.draw(edit frame, has_color)
+  Screen.of(frame)
+}
+
+// The text in some columns of a row, without the pixels and spaces at its ends.
+pub fn Screen.text(self, row: Int, left: Int = 0, width: Int = 80) -> Text {
+  var text = ""
+  for cell in @rows[row][left..left + width] {
+    text.push_char(if cell.char is '▀' | '░' | '▒' | '▓' | '█' { ' ' } else { cell.char })
+  }
+
+  "{text.trim()}"
+}
+
+pub fn Screen.char(self, column: Int, row: Int) -> Char { @rows[row][column].char }
+
+// There are two pixels to a cell, so `y` goes up to 47.
+pub fn Screen.pixel(self, x: Int, y: Int) -> Rgb {
+  cell = @rows[y / 2][x]
+  to_rgb(if cell.char == '▀' and y % 2 == 0 { cell.style.color } else { cell.style.background })
+}
+
+fn to_rgb(color: Color) -> Rgb {
+  :rgb(red, green, blue) = color else return night
+  (Int(red) * 256 + Int(green)) * 256 + Int(blue)
+}
+
+pub fn channels(color: Rgb) -> (Int, Int, Int) { (color >> 16, (color >> 8) & 255, color & 255) }
+
+// The cells between each pair of brackets on the walk's screen, from left to right.
+pub data Gauge { left: Int, right: Int, lit: Int }
+
+pub fn Screen.gauges(self) -> List<Gauge> {
+  var gauges = List<Gauge>(), left = 0
+  for column, cell in @rows[20] {
+    if cell.char == '[' { left = column + 1 }
+    if cell.char == ']' {
+      gauges.push(Gauge { left, right: column, lit: @text(20, left, column - left).count("■") })
+    }
+  }
+
+  gauges
+}
+
+pub fn Gauge.is_full(self) -> Bool { @lit == @right - @left }
+
+// Finds a held potato by its pixels, just above the hands, and returns the gauge below it.
+pub fn Screen.gauge_under_potato(self) -> Gauge? {
+  @gauges().first_where(gauge => @pixel((gauge.left + gauge.right) / 2, 27) != night)
+}

@@ -1,0 +1,66 @@
+import ./players { dig_up, wait }
+import ./screens { Screen, channels }
+
+fn look(game: Supper, has_color: Bool = true) -> Screen {
+  walk = game.hands.walk else panic("there's no walk")
+  Screen.showing(has_color, (edit picture) => draw(edit picture, game, walk))
+}
+
+// The right hand holds it for a while, and then the left one does.
+fn carrying(friend: Friend, right_ticks: Int, left_ticks: Int) -> Supper {
+  var game = Supper.new(1)
+  dig_up(edit game, friend)
+  wait(edit game, right_ticks)
+  if left_ticks > 0 { game.act(:toss) }
+  wait(edit game, left_ticks)
+  game
+}
+
+test "each gauge shows its own palm, and the potato sits over the one that's filling" {
+  (right_ticks, left_ticks, holder) = each((5, 0, 1), (40, 0, 1), (40, 8, 0), (10, 40, 0))
+  game = carrying(:esme, right_ticks, left_ticks)
+  screen = look(game)
+  lit = screen.gauges().map(gauge => gauge.lit)
+  expect lit == [game.hands.gauge(:left), game.hands.gauge(:right)] and lit[0] != lit[1]
+  expect screen.gauge_under_potato() == screen.gauges()[holder]
+  expect look(game, false).gauges() == screen.gauges()
+}
+
+test "the hand over the fuller gauge is the redder one" {
+  (right_ticks, left_ticks) = each((40, 0), (10, 40))
+  screen = look(carrying(:esme, right_ticks, left_ticks))
+  by_heat = screen.gauges().sorted_by(gauge => gauge.lit)
+  greens = by_heat.map(gauge => channels(screen.pixel((gauge.left + gauge.right) / 2, 36)).1)
+  expect greens[0] > greens[1] + 50
+}
+
+test "the screen shouts just while the hand that holds the potato is full" {
+  var game = carrying(:esme, 40, 0)
+  while game.hands.gauge(:right) < gauge_cells {
+    expect not look(game).text(20).contains("OW!")
+    game.tick()
+  }
+
+  expect look(game).text(20).contains("OW! TOSS!")
+  game.act(:toss)
+  expect not look(game).text(20).contains("OW!")
+}
+
+// The last column in a row of pixels that has this color.
+fn last_column(screen: Screen, y: Int, color: Rgb) -> Int {
+  List.filled_by(80, x => screen.pixel(x, y)).find_last_where(pixel => pixel == color)
+    else panic("it isn't drawn")
+}
+
+test "the walker gets to the owner's plate just as the walk ends" {
+  friend = each(Friend.all)
+  game = carrying(friend, 0, 0)
+  gap_after = [0, Int(friend.distance)].map(steps => {
+    walk = Walk { distance: friend.distance, steps }
+    screen = Screen.showing(true, (edit picture) => draw(edit picture, game, walk))
+    last_column(screen, 11, cream) - last_column(screen, 8, 0x5a78b8)
+  })
+
+  expect gap_after[0] > 30 and gap_after[1] == 1
+  expect look(game).text(0).ends_with("{friend.title}'s potato")
+}
