@@ -1,0 +1,115 @@
+import ./heat { degree }
+import ./players { dig_up, juggle, wait }
+import ./screens { Screen, channels }
+
+// What a person would take a color for: dark is burnt, green is raw, and white to gold is fluffy.
+fn looks_like(color: Rgb) -> Doneness {
+  (red, green, _) = channels(color)
+  if red < 100 { :burnt } else if green > red { :raw } else { :fluffy }
+}
+
+fn without_repeats(take kinds: List<Doneness>) -> List<Doneness> {
+  kinds.dedup()
+  kinds
+}
+
+// Whether the cut face at this seat goes through the potato's layers, from each side to its middle.
+fn shows_rings(screen: Screen, seat: Int, cut: Potato) -> Bool {
+  left = 16 * seat
+  paths = [
+    List.filled_by(6, step => (left + 2 + step, 14)),
+    List.filled_by(6, step => (left + 13 - step, 15)),
+    List.filled_by(8, step => (left + 7, 7 + step)),
+    List.filled_by(8, step => (left + 8, 22 - step)),
+  ]
+
+  layers = without_repeats(cut.layers.map(layer => layer.doneness()))
+  paths.all(path => without_repeats(path.map(((x, y)) => looks_like(screen.pixel(x, y)))) == layers)
+}
+
+fn cut_face(cut: Potato, has_color: Bool) -> Screen {
+  Screen.showing(has_color, (edit picture) => draw_cut_open(edit picture, 0, cut, :plated))
+}
+
+test "the rings are the layers, with the skin outside and the heart in the middle" (cut: Potato) {
+  expect shows_rings(cut_face(cut, true), 0, cut)
+}
+
+test "a potato from fierce heat is black outside, gold within and green at the heart" {
+  var cut = Potato.new(:huge)
+  for _ in 0..600 { cut.bake(400 * degree) }
+  screen = cut_face(cut, true)
+  expect [2, 4, 7].map(x => looks_like(screen.pixel(x, 14))) == [:burnt, :fluffy, :raw]
+}
+
+// The words under the potato at this seat, from its skin to its heart.
+fn words_at(screen: Screen, seat: Int) -> List<Text> {
+  List.filled_by(5, depth => screen.text(13 + depth, 16 * seat + 9, 7))
+}
+
+type Fate = serve | drop | leave
+type Seconds = Int where 0 <= it <= 40
+
+// Waits before each friend's turn, and then deals with their potato.
+fn play(seed: Int, turns: [(Seconds, Fate); 5]) -> Supper {
+  var game = Supper.new(seed)
+  for at, (seconds, fate) in turns {
+    wait(edit game, seconds * 20)
+    if fate is not :leave { dig_up(edit game, Friend.all[at]) }
+    if fate is :serve { juggle(edit game) }
+    while game.hands.walk is not none { game.tick() }
+  }
+
+  game.act(:call_supper)
+  game
+}
+
+// Checks the whole of the last screen against the supper, and returns the score that it shows.
+fn check_last_screen(game: Supper) -> Int {
+  screen = Screen.showing(true, (edit picture) => draw(edit picture, game, ticks_to_cut_all))
+  names = List.filled_by(5, seat => screen.text(1, 16 * seat, 16))
+  captions = List.filled_by(5, seat => screen.text(2, 16 * seat, 16))
+  expect names.sorted() == ["Ada", "Bo", "Cleo", "Dev", "Esme"]
+
+  var score = 0
+  for friend in Friend.all {
+    seat = names.find(friend.title) else panic("everyone has a seat")
+    cut = game.potato_of(friend)
+    expect captions[seat] == match game.place_of(friend) {
+      :on_plate => "on a plate"
+      :in_dirt => "in the dirt"
+      :buried(_) | :in_hand => "in the ash"
+    }
+
+    expect shows_rings(screen, seat, cut)
+    expect words_at(screen, seat) == cut.layers.map(layer => "{layer.doneness()}")
+    if captions[seat] == "on a plate" { score += words_at(screen, seat).count(w => w == "fluffy") }
+  }
+
+  [served, dropped, left] = ["on a plate", "in the dirt", "in the ash"].map(
+    caption => captions.count(shown => shown == caption)
+  ) else panic("there are three")
+  expect screen.text(21)
+    == "{served} served, {dropped} dropped, {left} left in the ashes. "
+      + "Fluffy layers served: {score} of 25."
+  expect screen.text(22) == verdict(score)
+  score
+}
+
+test "the last screen scores the fluffy layers that it shows on plates" {
+  game = play(1, [(40, :drop), (10, :serve), (0, :leave), (30, :serve), (20, :serve)])
+  expect 0 < check_last_screen(game) < 25
+}
+
+test "the last screen is true of any supper" (seed: u8, turns: [(Seconds, Fate); 5]) {
+  set_time_limit(120s)
+  expect 0 <= check_last_screen(play(Int(seed), turns)) <= 25
+}
+
+expect verdict(0).contains("sandwiches") and verdict(25).contains("Perfect")
+expect not verdict(24).contains("Perfect")
+
+test "a potato is heavenly just if it's on a plate and fluffy right through" (cut: Potato) {
+  ending = each(Ending.all)
+  expect (comment(cut, ending) == "Heavenly!") == (ending is :plated and cut.count(:fluffy) == 5)
+}
