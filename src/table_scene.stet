@@ -94,11 +94,12 @@ fn draw_cut_open(edit picture: Picture, seat: Int, cut: Potato, ending: Ending) 
   picture.center(left + 8, 19, "\"{comment(cut, ending)}\"")
 }
 
+// The three kinds also differ in brightness, which is all that a terminal without colors shows.
 fn flesh_color(layer: Layer, grain: F64) -> Rgb {
   cooked = fraction(layer.cooking, charcoal)
   match layer.doneness() {
     :raw => mix(0x8fae7e, 0x9cb888, grain)
-    :fluffy => mix(mix(0xfffbe6, 0xf2b43c, 1.5 * cooked), 0xf0d890, 0.3 * grain)
+    :fluffy => mix(mix(0xfffbe6, 0xf4be4c, 1.5 * cooked), 0xf0d890, 0.3 * grain)
     :burnt => mix(0x4a2612, 0x16100e, 3.0 * cooked - 2.3 + 0.3 * grain)
   }
 }

@@ -42,6 +42,27 @@ test "a potato from fierce heat is black outside, gold within and green at the h
   expect [2, 4, 7].map(x => looks_like(screen.pixel(x, 14))) == [:burnt, :fluffy, :raw]
 }
 
+// The shades that stand for this doneness on a terminal without colors, at every stage of cooking.
+fn shades_of(doneness: Doneness) -> Set<Char> {
+  var shades = Set<Char>()
+  for cooking in 0..=charcoal by 2000 {
+    layer = Layer { cooking }
+    if layer.doneness() != doneness { continue }
+    screen = Screen.showing(false, (edit picture) => {
+      picture.fill(0, 0, (11, 2), (x, _) => flesh_color(layer, fraction(x, 10)))
+    })
+
+    for column in 0..11 { shades.add(screen.char(column, 0)) }
+  }
+
+  shades
+}
+
+test "without colors, raw, fluffy and burnt flesh never share a shade" {
+  expect Doneness.all.map(doneness => shades_of(doneness).keys().sorted())
+    == [['▒'], ['█', '▓'], [' ']]
+}
+
 // The words under the potato at this seat, from its skin to its heart.
 fn words_at(screen: Screen, seat: Int) -> List<Text> {
   List.filled_by(5, depth => screen.text(13 + depth, 16 * seat + 9, 7))
