@@ -1,5 +1,7 @@
 import ./heat { degrees }
 import ./players { dig_up, go_to, juggle, spot_of, wait }
+import ./pit_scene
+import ./screens { Screen }
 
 fn empty_spot(game: Supper) -> Spot {
   all_spots.first_where(spot => game.owner_at(:buried(spot)) is none) else panic("the pit is full")
@@ -39,6 +41,57 @@ test "lumps are felt in the eight spots around the stick" {
   var game = Supper.new(1)
   for i, index in [0, 1, 10, 20, 8] { game.places[i] = :buried(Spot.at(index)) }
   expect [0, 9, 10, 44].map(index => game.lumps_around(Spot.at(index))) == [2, 3, 3, 0]
+}
+
+// The same supper, but with each potato that's out of the stick's reach buried somewhere else.
+fn reburied(game: Supper, is_out_of_reach: fn(Spot) -> Bool) -> Supper {
+  var twin = copy game
+  var free =
+    all_spots.filter(spot => is_out_of_reach(spot) and game.owner_at(:buried(spot)) is none)
+  for i in 0..friend_count {
+    if game.places[i] is :buried(spot) and is_out_of_reach(spot) {
+      twin.places[i] = :buried(free.pop() else panic("the pit is full"))
+      twin.potatoes[i] = Potato.new(if game.potatoes[i].build is :huge { :small } else { :huge })
+    }
+  }
+
+  twin
+}
+
+fn pit_screen(game: Supper) -> Screen {
+  Screen.showing(true, (edit picture) => pit_scene.draw(edit picture, game))
+}
+
+type Moves = List<Direction> where it.size <= 10
+
+test "nothing on the screen depends on where the unprobed potatoes are" (seed: u8, moves: Moves) {
+  var game = Supper.new(Int(seed)), twin = reburied(game, _ => true)
+  expect game.places != twin.places
+
+  // The stick passes over a potato, and then rakes.
+  spot = spot_of(game, :ada)
+  go_to(edit game, spot)
+  go_to(edit twin, spot)
+  expect pit_screen(game) == pit_screen(twin)
+  for action in [Action.switch_rake] + moves.map(direction => Action.move(direction)) {
+    game.act(action)
+    twin.act(action)
+    wait(edit game, 20)
+    wait(edit twin, 20)
+  }
+
+  expect pit_screen(game) == pit_screen(twin)
+}
+
+test "a probe tells nothing of potatoes beyond the patches around it" (seed: u8, spot: Spot) {
+  var game = Supper.new(Int(seed))
+  go_to(edit game, spot)
+  var twin = reburied(game, other => other != spot and not other.touches(spot))
+  game.act(:probe)
+  twin.act(:probe)
+  wait(edit game, 20)
+  wait(edit twin, 20)
+  expect pit_screen(game) == pit_screen(twin)
 }
 
 test "the stick drags embers only while the rake is down" {

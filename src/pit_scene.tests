@@ -1,0 +1,113 @@
+import ./players { dig_up, go_to, juggle, spot_of, wait }
+import ./screens { Screen, channels }
+
+fn look(game: Supper) -> Screen {
+  Screen.showing(true, (edit picture) => draw(edit picture, game))
+}
+
+// What's written in the middle of a patch.
+fn label(screen: Screen, spot: Spot) -> Text {
+  screen.text(4 + 3 * spot.row, 4 + 6 * spot.column, 6)
+}
+
+fn probe(edit game: Supper, spot: Spot) {
+  go_to(edit game, spot)
+  game.act(:probe)
+  wait(edit game, 20)
+}
+
+// Counts the buried potatoes that are at most a column and a row away.
+fn potatoes_near(game: Supper, spot: Spot) -> Int {
+  game.places.count(place => {
+    place is :buried(at) and -1 <= at.column - spot.column <= 1 and -1 <= at.row - spot.row <= 1
+  })
+}
+
+fn expect_true_labels(game: Supper) {
+  screen = look(game)
+  for spot in all_spots {
+    expect label(screen, spot) == match (game.reading_at(spot), potatoes_near(game, spot)) {
+      (none, _) => ""
+      (some(reading), _) if game.places.has(:buried(spot)) => "{reading / 1000}°"
+      (_, 0) => "·"
+      (_, lumps) => "{lumps}"
+    }
+  }
+}
+
+test "a probed patch shows its potato's reading, or the lumps that are around it now" {
+  var game = Supper.new(each(0..4))
+  expect_true_labels(game)
+  for spot in all_spots {
+    probe(edit game, spot)
+    if spot.column == 8 { expect_true_labels(game) }
+  }
+
+  dig_up(edit game, :ada)
+  juggle(edit game)
+  expect_true_labels(game)
+}
+
+test "the remark says what the stick has found" {
+  var game = Supper.new(1)
+  wait(edit game, 1000)
+  spot = spot_of(game, :bo)
+  probe(edit game, spot)
+  (heart, ash) = (game.stick.heat / 1000, game.pit.heat_at(spot) / 1000)
+  build = game.potato_of(:bo).build
+  expect look(game).text(20) == "Thunk! A {build} potato, {heart}° at its heart, in ash at {ash}°."
+
+  (lumps, words) = each((0, "Just ash, here and"), (1, "Just ash, but you feel 1 lump in"))
+  bare = all_spots.first_where(
+    at => not game.places.has(:buried(at)) and potatoes_near(game, at) == lumps
+  ) else panic("this fire has no such patch")
+  probe(edit game, bare)
+  expect look(game).text(20).starts_with(words)
+  game.act(:dig)
+  expect look(game).text(20).starts_with("Only ash")
+}
+
+test "the brackets are around the patch that the stick is in" {
+  var game = Supper.new(1)
+  spot = each(Spot { column: 0, row: 4 }, Spot { column: 7, row: 1 })
+  go_to(edit game, spot)
+  expect look(game).text(3 + 3 * spot.row, 4 + 6 * spot.column, 6) == "┌─  ─┐"
+}
+
+// Counts the pixels of a patch that are redder than the hottest ash.
+fn bright_pixels(screen: Screen, spot: Spot) -> Int {
+  List
+    .filled_by(36, i => screen.pixel(4 + 6 * spot.column + i % 6, 6 + 6 * spot.row + i / 6))
+    .count(pixel => channels(pixel).0 > 0xb0)
+}
+
+test "embers glow just in the patches that have them" {
+  game = Supper.new(each(0..4))
+  screen = look(game)
+  for spot in all_spots {
+    expect (bright_pixels(screen, spot) > 0) == (game.pit.embers_at(spot) > 0)
+  }
+}
+
+test "the fire's gauge runs down, and is empty only when the last ember is gone" {
+  var game = Supper.new(1), lit = List<Int>()
+  while not game.is_over {
+    lit.push(look(game).text(0).count("■"))
+    wait(edit game, 200)
+  }
+
+  expect lit.reversed().is_sorted() and lit[0] > 12 and lit.last() == 1
+  expect look(game).text(0).count("■") == 0
+}
+
+test "the list of friends says who has been served" {
+  var game = Supper.new(1)
+  dig_up(edit game, :bo)
+  juggle(edit game)
+  dig_up(edit game, :dev)
+  wait(edit game, 100)
+  screen = look(game)
+  expect List.filled_by(5, at => screen.text(14 + at, 63, 17))
+    == ["Ada   hungry", "Bo    served", "Cleo  hungry", "Dev   dropped", "Esme  hungry"]
+  expect screen.text(20) == "Ow! Dev's potato rolls away into the dirt."
+}
