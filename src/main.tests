@@ -51,3 +51,23 @@ test "a seed that isn't a number is refused" {
   Env.arguments = ["--seed", "spud"]
   expect main() == 2
 }
+
+test "--seed chooses the fire, and the last screen shows it" {
+  run_as_written()
+  Env.arguments = ["--seed", "4071"]
+  Stdin.after(1s, " c")
+  Stdin.after(2s, "q")
+  expect main() == 0 and Stdout.out.contains("4071")
+}
+
+test "pictures are in shades just if the terminal has too few colors, or NO_COLOR is set" {
+  run_as_written()
+  (term, no_color, has_shades) =
+    each(("xterm-256color", false, false), ("xterm-256color", true, true), ("xterm", false, true))
+
+  Env.vars["TERM"] = term
+  if no_color { Env.vars["NO_COLOR"] = "1" }
+  Stdin.after(1s, "q")
+  expect main() == 0
+  expect Stdout.out.contains("░") == has_shades and Stdout.out.contains("▀") != has_shades
+}

@@ -149,6 +149,7 @@ pub fn Supper.heat_around(self, place: Place) -> Heat {
 
 // The stick is put down while a potato is being carried.
 pub fn Supper.act(edit self, action: Action) {
+  spec digs = action is :dig and not old @is_over and old @hands.walk is none
   claim if old @is_over { self == old self }
 
   // Embers move only under a lowered rake, from the patch that it leaves to the one that it enters.
@@ -160,9 +161,10 @@ pub fn Supper.act(edit self, action: Action) {
         and i == if now < was { (old @stick.spot).index() } else { @stick.spot.index() })
   }
 
-  // Only digging lets heat out, and only from the patch under the stick.
+  // Digging lets out half the heat of the patch under the stick, and nothing else lets out any.
   claim every i in 0..patch_count {
-    @pit.heat[i] == (old @pit).heat[i] or (action is :dig and i == @stick.spot.index())
+    was = (old @pit).heat[i] - night_air
+    @pit.heat[i] - night_air == if digs and i == @stick.spot.index() { was / 2 } else { was }
   }
 
   // No action heats a palm, takes a step or brings a drop nearer, and only tossing is a toss.
@@ -179,10 +181,7 @@ pub fn Supper.act(edit self, action: Action) {
 
   // Digging with free hands always lifts the potato under the stick, and no other action moves one.
   claim every i in 0..friend_count {
-    is_dug = action is :dig
-      and not old @is_over
-      and old @hands.walk is none
-      and (old @places)[i] == :buried(old @stick.spot)
+    is_dug = digs and (old @places)[i] == :buried(old @stick.spot)
     @places[i] == if is_dug { Place.in_hand } else { (old @places)[i] }
   }
 

@@ -67,6 +67,16 @@ test "the fire goes on without any keys" {
   expect player.app.game.ticks == 20
 }
 
+test "a tick is a twentieth of a second, however many keys are pressed" {
+  var player = Player.new()
+  for _ in 0..100 {
+    player.session.advance(10ms)
+    _ = player.press("r")
+  }
+
+  expect player.app.game.ticks == 20
+}
+
 const full_gauge = "[■■■■■■■■■■■■■■■■■■■■]"
 
 fn Player.dig_up_adas(edit self) -> Text {
@@ -209,6 +219,16 @@ test "n lights a new fire, but only after the count" {
   expect player.press("cn").contains("SUPPER TIME")
   _ = player.wait(60)
   expect player.press("n").contains("Still buried: 5 potatoes") and player.app.seed == 2
+}
+
+test "a new fire is just the one that its seed gives, and has a count of its own" {
+  var player = Player.new()
+  _ = player.press("c")
+  expect player.wait(60).contains("seed 1")
+  _ = player.press("n")
+  expect player.app.game == App.new(2, true).game
+  screen = player.press("c")
+  expect screen.contains("seed 2") and not screen.contains("heart")
 }
 
 test "the fire waits while the help is shown, at the start or after p" {
