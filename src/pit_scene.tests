@@ -89,6 +89,31 @@ test "embers glow just in the patches that have them" {
   }
 }
 
+test "much hotter ash is always redder" {
+  var game = Supper.new(each(0..4))
+  wait(edit game, 600)
+  screen = look(game)
+  bare = all_spots.filter(spot => game.pit.embers_at(spot) == 0 and spot != game.stick.spot)
+  glows = bare.map(spot => {
+    (red, green, _) = channels(screen.pixel(6 + 6 * spot.column, 8 + 6 * spot.row))
+    (game.pit.heat_at(spot) / 1000, red - green)
+  })
+
+  expect glows.any(hot => glows.any(cold => hot.0 > cold.0 + 50))
+  expect glows.all(hot => glows.all(cold => hot.0 <= cold.0 + 50 or hot.1 > cold.1))
+}
+
+test "the thermometer fills from the bottom, and reaches each mark at that heat" {
+  (mark, meaning) = each((70, "cooks"), (90, "ready"), (160, "chars"))
+  reading = each(mark - 1, mark)
+  screen = Screen.showing(true, (edit picture) => draw_thermometer(edit picture, reading * 1000))
+  is_lit = List.filled_by(20, y => channels(screen.pixel(64, 4 + y)).0 > 0x60)
+  expect is_lit.is_sorted() and is_lit.count(lit => lit) == reading / 10
+
+  top = 4 + (is_lit.find(true) else panic("nothing is lit"))
+  if reading == mark { expect screen.text(top / 2) == "─ {mark}° {meaning}" }
+}
+
 test "the fire's gauge runs down, and is empty only when the last ember is gone" {
   var game = Supper.new(1), lit = List<Int>()
   while not game.is_over {
