@@ -122,7 +122,12 @@ pub fn Hands.toss(edit self) {
 pub fn Hands.blow(edit self) {
   claim @walk == old @walk
   claim if @walk is some(walk) { @palms[Int(walk.side)] == (old @palms)[Int(walk.side)] }
-  claim if old @ticks_to_breath > 0 { self == old self }
+  claim if @walk is some(walk) and old @ticks_to_breath == 0 {
+    free = 1 - Int(walk.side)
+    (@palms[free] < (old @palms)[free] or @palms[free] == 0) and @ticks_to_breath > 0
+  } else {
+    self == old self
+  }
 
   walk = @walk else return
   if @ticks_to_breath > 0 { return }

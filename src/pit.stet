@@ -145,11 +145,7 @@ fn Pit.spread_heat(edit self) {
   claim every i in 0..patch_count { @heat[i] == next_heat(old self, i) }
 
   before = copy self
-  for i in 0..patch_count {
-    invariant every done in 0..i { @heat[done] == next_heat(before, done) }
-
-    @heat[i] = before.heat_after_tick(Spot.at(i))
-  }
+  for i in 0..patch_count { @heat[i] = before.heat_after_tick(Spot.at(i)) }
 }
 
 fn Pit.heat_after_tick(self, spot: Spot) -> Heat {

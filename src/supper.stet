@@ -114,6 +114,13 @@ pub fn Supper.new(seed: Int) -> Supper {
 
   var rng = random.new(seed)
   spots = rng.sample(all_spots, friend_count)
+
+  // A sample never takes an item twice, and no spot is listed twice.
+  prove every k in 0..patch_count { all_spots[k].index() == k }
+  prove every j in 0..friend_count {
+    every i in 0..j { spots[i] != spots[j] }
+  }
+
   var potatoes = [Potato.new(:plump); friend_count], places = [Place.in_hand; friend_count]
   for i in 0..friend_count {
     potatoes[i] = Potato.new(Build.all[rng.below(Build.all.size)])
@@ -304,7 +311,6 @@ fn Supper.carry_to(edit self, friend: Friend) {
     }
   }
 
-  prove every i in 0..friend_count { @places[i] is not :in_hand or i == Int(friend) }
   match @hands.carry(@potato_of(friend).layers[skin].heat) {
     :on_the_way => {}
     :delivered => (@places[Int(friend)], @news) = (:on_plate, :served(friend))
