@@ -14,10 +14,13 @@
 4. No potato reaches a plate without being tossed.
 5. Every buried potato appears exactly once in the final count.
 6. Raking neither makes nor loses embers, and the fire only ever dies down.
+7. A buried potato stays in its patch until it's dug, and one on a plate or in the dirt stays there.
+8. The pit gives away nothing about a potato until I probe on or beside it.
 
 ## Other rules
 - A potato belongs to one friend and goes to that friend's plate. Ada's is the nearest, and Esme's
   the farthest.
+- The hotter a potato's skin, the faster it heats the palm.
 - A bigger potato takes longer to heat through.
 - A lifted potato goes on cooking from its own heat as it cools, until supper ends.
 - Supper ends when no potato is left buried, the last ember is gone, or the player calls it, but
@@ -31,4 +34,5 @@
 - Time stops during the help, on a terminal that's too small, and from the first lift of a sitting
   until the first toss.
 - A new fire takes the next seed. The last screen shows the seed.
-- With fewer than 256 colors, or NO_COLOR, the pictures are drawn in shades.
+- With fewer than 256 colors, or NO_COLOR, the pictures are drawn in shades. Raw, fluffy and burnt
+  flesh never share one.

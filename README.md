@@ -26,20 +26,48 @@ It needs a terminal of 80 by 24, and looks best with 256 colors or more.
 p pauses and shows the help, q quits, and n lights a new fire after the count.
 
 ## What's proved
-- On every tick, each layer cooks by its own heat, until it's charcoal. It doesn't cook below 70°,
-  and more heat never cooks it slower. A layer gets no hotter than the hottest of itself and what
-  touches it: the layers beside it and, for the skin, its patch of ash or the air.
-- Cooking never reverses, whatever the player does.
-- A potato is dropped only by the hand that holds it, when that hand's gauge is already full.
-- No potato reaches a plate without a toss.
-- The final count has every potato exactly once, in the place where it ended.
-- Raking neither makes nor loses embers, and every heap shrinks on each tick until it's gone.
+These hold for every seed and whatever the player does. Time goes in ticks.
+
+- **Cooking.** On every tick, each layer cooks by its own heat, until it's charcoal. It doesn't cook
+  below 70°, and more heat never cooks it slower. Cooking never reverses.
+- **Heat in a potato.** A layer warms or cools toward what touches it, and never past the hottest or
+  coldest of those: the layers beside it and, for the skin, its patch of ash or the air.
+- **The fire.** Until supper ends, heat spreads between neighboring patches on every tick, even
+  during a walk, and every heap shrinks until it's gone. Nothing adds to the fire.
+- **Raking and digging.** Raking neither makes nor loses embers, and changes only the patch that the
+  rake leaves and the one that it enters. Digging lets half the heat out of one patch.
+- **Where potatoes go.** Each starts in a patch of its own, and stays there until that patch is dug.
+  Digging there with free hands always lifts it. One on a plate or in the dirt stays there.
+- **The stick.** A probe closes in on the heat of the potato's heart, or of the ash if there's no
+  potato. Only probing a patch changes its reading.
+- **Palms.** A palm is heated by the skin of the potato that it holds, and stung by a catch. Left
+  empty, it cools more slowly than it heats. Its gauge is its heat, rounded down.
+- **Drops.** A potato is dropped only by the hand that holds it, after that hand's gauge has been
+  full for eight ticks. A toss starts that count again.
+- **Plates.** A potato reaches a plate only after a toss, and after all the steps to its owner's
+  plate, at one step a tick at most.
+- **The end.** Supper ends just when the hands are empty and the player calls it, the embers are
+  gone or no potato is left buried. After that nothing changes.
+- **The count.** It has every potato exactly once, in the place where it ended. The score is the
+  number of fluffy layers on plates.
+
+The proofs stop at the rules. They say nothing of the screen, the keys or the clock, and they take
+as given the numbers that tune the game, such as how much cooking counts as fluffy or burnt.
 
 ## What's only tested
-That the screen shows those gauges, layers and counts, and shows a full gauge for almost half a
-second before a drop. Also how fast heat spreads, what the stick reads, the keys, the score, and
-that careful play beats blind digging. The drawing code's arithmetic is checked at run time.
+- **The walk's screen.** Each gauge is under its own hand. The gauge under the potato is shown full
+  for nine frames, or 0.45 s, before a drop, even across a pause, a resize or a stall.
+- **The last screen.** The names, the rings from skin to heart, the words and the score match the
+  supper. Raw, fluffy and burnt look different, with or without color.
+- **The pit's screen.** It shows the readings, lumps, embers and heat, and gives away nothing about
+  a potato until the player probes on or beside it.
+- **The keys, the clock and the seed,** and that time stops when it should.
+- **The tuning.** How fast heat spreads and potatoes cook, how far each plate is, that a person's
+  reflexes are enough, and that careful play beats blind digging.
+
+The arithmetic and indexes outside the rules, as in the drawing code, are checked at run time.
 
 ## The code
 In src/, the rules are in potato, pit, hands, supper and tally, and use no ports. The `_scene` files
-each draw a screen on a picture, and view has the keys.
+each draw a screen on a picture, and view has the keys. screens.tests reads a drawn frame back, so
+that a test can check what a player would see.
