@@ -1,7 +1,10 @@
 // These tests run the real main on a fake terminal. Time is simulated, so waiting takes no time.
 import sockets { FakeSignals }
 import system { FakeEnv, FakeLog, FakeStdin, FakeStdout }
+import tasks
 import unix { FakeTerminal }
+import extra/tui
+import ./screens { Screen }
 
 with Env = FakeEnv.new(),
   Log = FakeLog.new(),
@@ -70,4 +73,51 @@ test "pictures are in shades just if the terminal has too few colors, or NO_COLO
   Stdin.after(1s, "q")
   expect main() == 0
   expect Stdout.out.contains("░") == has_shades and Stdout.out.contains("▀") != has_shades
+}
+
+// A terminal that takes no output between these two times, as when it's frozen or its link is down.
+data Stall { from: Duration, until: Duration }
+type StallingTerminal { start: MonotonicTime, stalls: List<Stall> }
+
+StallingTerminal is Stdout {
+  forward write, flush
+
+  fn write_unbuffered(self, bytes: [u8], more_ms: Int) -> Stdout.write_unbuffered {
+    for stall in @stalls {
+      now = Clock.monotonic() - @start
+      if stall.from <= now < stall.until { _ = tasks.sleep(stall.until - now) }
+    }
+
+    Stdout.write_unbuffered(bytes, more_ms)
+  }
+}
+
+// Digs up Esme's potato, tosses it and holds on. Returns how many frames in a row the terminal got
+// with a full gauge under the potato just before it fell, or none if it didn't fall.
+fn warnings_before_drop(stalls: List<Stall>, time_to_quit: Duration) -> Int? {
+  run_as_written()
+  Env.arguments = ["--seed", "1"]
+  Env.vars["TERM"] = "xterm-256color"
+  Env.vars["COLORTERM"] = "truecolor"
+  Stdin.after(110ms, " \x1b[B\x1b[C")
+  Stdin.after(220ms, "\r")
+  Stdin.after(330ms, " ")
+  Stdin.after(time_to_quit, "q")
+  with Stdout = StallingTerminal { start: Clock.monotonic(), stalls } { expect main() == 0 }
+
+  var pane = tui.Pane.new(80, 24, 0), warnings = 0
+  for call in Stdout.write_unbuffered.calls {
+    _ = pane.push(call.args.data)
+    screen = Screen.of(pane.frame(0))
+    if screen.text(18).ends_with("Esme  dropped") { return warnings }
+    is_warned = screen.gauge_under_potato() is some(gauge) and gauge.is_full()
+    warnings = if is_warned { warnings + 1 } else { 0 }
+  }
+
+  none
+}
+
+test "a potato isn't dropped behind a frozen screen" {
+  stalls: List<Stall> = each([], [Stall { from: 1s, until: 6s }])
+  expect warnings_before_drop(stalls, 9s) == 9
 }
