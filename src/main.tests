@@ -121,3 +121,24 @@ test "a potato isn't dropped behind a frozen screen" {
   stalls: List<Stall> = each([], [Stall { from: 1s, until: 6s }])
   expect warnings_before_drop(stalls, 9s) == 9
 }
+
+type Millis = Int where 0 <= it <= 3000
+type Freezes = List<(Millis, Millis)> where it.size <= 3
+
+// Each freeze is a time of play, and then a time without output. It may hide the dig or a toss.
+// The extra Space is what a player would try on a frozen screen, and is too little to reach Esme.
+test "however the terminal stalls, it gets nine frames of warning" (
+  freezes: Freezes,
+  space: Millis,
+) {
+  set_time_limit(120s)
+  var stalls = List<Stall>(), time = 120ms
+  for (before, length) in freezes {
+    from = time + Duration.from_ms(before)
+    time = from + Duration.from_ms(length)
+    stalls.push(Stall { from, until: time })
+  }
+
+  Stdin.after(400ms + Duration.from_ms(space), " ")
+  expect warnings_before_drop(stalls, 7s + stalls.sum(stall => stall.until - stall.from)) == 9
+}
