@@ -31,8 +31,8 @@
   outlasts several thin ones.
 - A catch never misses. With a full gauge the player stops walking, and has 0.45 s to toss.
 - After blowing, the player needs 1.5 s to breathe in.
-- Time stops during the help, on a terminal that's too small, and from the first lift of a sitting
-  until the first toss.
+- Time stops during the help, on a terminal that's too small or isn't taking output, and from the
+  first lift of a sitting until the first toss.
 - A new fire takes the next seed. The last screen shows the seed.
 - With fewer than 256 colors, or NO_COLOR, the pictures are drawn in shades. Raw, fluffy and burnt
   flesh never share one.

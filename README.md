@@ -69,5 +69,5 @@ The arithmetic and indexes outside the rules, as in the drawing code, are checke
 
 ## The code
 In src/, the rules are in potato, pit, hands, supper and tally, and use no ports. The `_scene` files
-each draw a screen on a picture, and view has the keys. screens.tests reads a drawn frame back, so
-that a test can check what a player would see.
+each draw a screen on a picture, view has the keys, and display tells whether the terminal is
+keeping up. screens.tests reads a drawn frame back, so that a test can check what a player would see.

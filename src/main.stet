@@ -5,6 +5,7 @@ import screen_io { ScreenIo }
 import terminal
 import extra/term_ui as ui
 import ./app { App }
+import ./display { WatchedScreen }
 import ./view
 
 // Rake buried potatoes from a dying fire, and juggle them to hungry friends.
@@ -19,12 +20,14 @@ const time_to_stop = 5s
 
 // Takes over the terminal, runs the view until it ends, and then puts the terminal back.
 fn run_on_screen(edit app: App) -> ui.Ending {
-  (ending, received) = terminal.full_screen(time_to_stop, screen => with ScreenIo = screen.io() {
-    ui.run(
-      edit app,
-      ui.Options { uses_mouse: false },
-      (edit draft, edit provider) => with ui.View = edit provider { view.show(edit draft) },
-    )
+  (ending, received) = terminal.full_screen(time_to_stop, screen => {
+    with ScreenIo = screen.io(), ScreenIo = WatchedScreen {} {
+      ui.run(
+        edit app,
+        ui.Options { uses_mouse: false },
+        (edit draft, edit provider) => with ui.View = edit provider { view.show(edit draft) },
+      )
+    }
   })
 
   // If a signal stopped the program, it exits by that signal once main has returned.

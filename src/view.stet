@@ -2,6 +2,7 @@
 import extra/term_ui as ui
 import extra/tui { Key }
 import ./app { App }
+import ./display
 import ./hands { Walk }
 import ./help_scene
 import ./picture { Picture, gold, muted, screen_columns, screen_rows }
@@ -56,7 +57,9 @@ fn handle_events(edit app: App) {
     }
 
     if ui.is_pressed(:char('p')) { app.is_paused = true }
-    if ui.every("tick", tick) { app.tick() }
+
+    // Time also stops while the terminal hasn't taken the last frame.
+    if ui.every("tick", tick) and not display.is_behind() { app.tick() }
   }
 }
 

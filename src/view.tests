@@ -126,7 +126,7 @@ fn watch_walk(juggles: [Juggle]) -> Watcher {
       :hold(ticks) => watcher.watch(ticks)
       :toss => _ = watcher.player.press(" ")
       :blow => _ = watcher.player.press("\x1b[A")
-      :stall => watcher.watch(1, 5s)  // As after Ctrl-Z, or on a slow connection.
+      :stall => watcher.watch(1, 5s)  // As after Ctrl-Z. main.tests stalls the terminal.
       :pause => {
         _ = watcher.player.press("p")
         _ = watcher.player.wait(10)
