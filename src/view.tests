@@ -61,6 +61,15 @@ test "probing a potato tells its heat" {
   expect screen.contains("Stick {degrees(player.app.game.stick.heat)}°")
 }
 
+test "a probe leaves its mark even if the next arrow comes before a tick" {
+  var player = Player.new()
+  _ = player.press(" \x1b[C")
+  _ = player.wait(5)
+
+  // Three potatoes lie around the middle patch of this fire.
+  expect Screen.of(player.frame()).text(10, 28, 6) == "3"
+}
+
 test "the fire goes on without any keys" {
   var player = Player.new()
   _ = player.wait(20)
