@@ -97,6 +97,8 @@ pub type Supper {
   claim every method except [tick] {
     @potatoes == old @potatoes and every i in 0..patch_count { @pit.heat[i] <= (old @pit).heat[i] }
   }
+  // From the moment that a probe goes in, its patch has the stick's reading.
+  claim if @stick.pose is :probing { @readings[@stick.spot.index()] == @stick.heat }
   // A reading changes only where the stick is probing.
   claim every method {
     every i in 0..patch_count {
@@ -181,6 +183,11 @@ pub fn Supper.act(edit self, action: Action) {
     now.steps == was.steps
       and now.ticks_wincing <= was.ticks_wincing
       and now.has_tossed == (was.has_tossed or (action is :toss and old @hands.walk is not none))
+  }
+
+  // A probe with free hands always goes in, right where the stick is.
+  claim if action is :probe and not old @is_over and old @hands.walk is none {
+    @stick.pose is :probing and @stick.spot == old @stick.spot
   }
 
   // The player can call supper whenever the hands are empty, and no other action ends it.
