@@ -215,6 +215,9 @@ pub fn Supper.act(edit self, action: Action) {
 fn Supper.hold_stick(edit self, pose: Pose) {
   @stick.pose = pose
   @news = :quiet
+
+  // The stick may move on before the next tick.
+  if pose is :probing { @readings[@stick.spot.index()] = @stick.heat }
 }
 
 fn Supper.move_stick(edit self, direction: Direction) {
