@@ -63,6 +63,24 @@ test "without colors, raw, fluffy and burnt flesh never share a shade" {
     == [['▒'], ['█', '▓'], [' ']]
 }
 
+// A cut potato in its jacket, as a terminal without colors shows it.
+fn shaded_setting(cut: Potato, seat: Int) -> Screen {
+  Screen.showing(false, (edit picture) => {
+    draw_setting(edit picture, seat, :ada, :forgotten)
+    draw_cut_open(edit picture, seat, cut, :forgotten)
+  })
+}
+
+fn shades_in(screen: Screen) -> Set<Char> {
+  Set.of(List.filled_by(80 * 24, i => screen.char(i % 80, i / 80)))
+}
+
+test "without colors, a perfect potato shows no raw flesh" {
+  var cut = Potato.new(:small)
+  for _ in 0..2000 { cut.bake(120 * degree) }
+  expect cut.count(:fluffy) == 5 and not shades_in(shaded_setting(cut, 0)).has('▒')
+}
+
 // The words under the potato at this seat, from its skin to its heart.
 fn words_at(screen: Screen, seat: Int) -> List<Text> {
   List.filled_by(5, depth => screen.text(13 + depth, 16 * seat + 9, 7))
