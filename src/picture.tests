@@ -22,6 +22,18 @@ test "without colors, brighter pixels are denser" {
   expect shown(picture, false)[0] == "█ ░▒"
 }
 
+fn shade_of(upper: Rgb, lower: Rgb) -> Text {
+  var picture = Picture.new()
+  picture.paint(0, 0, upper)
+  picture.paint(0, 1, lower)
+  picture.cell(0, 0, false).0
+}
+
+// A shade may mean something, so two that meet mustn't make a third.
+test "without colors, a cell has the shade of one of its pixels" (upper: Rgb, lower: Rgb) {
+  expect [shade_of(upper, upper), shade_of(lower, lower)].has(shade_of(upper, lower))
+}
+
 test "what falls off the screen doesn't wrap around" {
   var picture = Picture.new()
   picture.write(78, 0, "abcd")

@@ -81,6 +81,23 @@ test "without colors, a perfect potato shows no raw flesh" {
   expect cut.count(:fluffy) == 5 and not shades_in(shaded_setting(cut, 0)).has('▒')
 }
 
+test "without colors, a cut shows its own layers and no other flesh" (cut: Potato) {
+  seat = each(0..5)
+  screen = shaded_setting(cut, seat)
+  shades = shades_in(screen)
+  expect shades.has('▒') == (cut.count(:raw) > 0)
+  expect (shades.has('█') or shades.has('▓')) == (cut.count(:fluffy) > 0)
+
+  across = List.filled_by(6, step => match screen.char(16 * seat + 2 + step, 7) {
+    '▒' => Doneness.raw
+    '█' | '▓' => :fluffy
+    ' ' => :burnt
+    else => panic("it's the shade of no flesh")
+  })
+
+  expect without_repeats(across) == without_repeats(cut.layers.map(layer => layer.doneness()))
+}
+
 // The words under the potato at this seat, from its skin to its heart.
 fn words_at(screen: Screen, seat: Int) -> List<Text> {
   List.filled_by(5, depth => screen.text(13 + depth, 16 * seat + 9, 7))
