@@ -140,12 +140,12 @@ pub fn Picture.draw(self, edit frame: Frame, has_color: Bool) {
 fn Picture.cell(self, column: Int, row: Int, has_color: Bool) -> (Text, Style) {
   upper = @pixels[2 * row * screen_columns + column]
   lower = @pixels[(2 * row + 1) * screen_columns + column]
-  blend = mix(upper, lower, 0.5)
   match @letters[row * screen_columns + column] {
-    some(letter) if has_color => ("{letter.char}", colored(letter.color, blend))
+    some(letter) if has_color => ("{letter.char}", colored(letter.color, mix(upper, lower, 0.5)))
     some(letter) => ("{letter.char}", Style { bold: letter.color != muted })
     none if has_color => (if upper == lower { " " } else { "▀" }, colored(upper, lower))
-    none => (shades[brightness(blend) * shades.size / 256], Style {})
+    // A blend would put a third shade where two meet, such as raw flesh between fluffy and burnt.
+    none => (shades[max(brightness(upper), brightness(lower)) * shades.size / 256], Style {})
   }
 }
 
