@@ -173,8 +173,11 @@ pub fn Hands.carry(edit self, skin: Heat) -> Outcome {
       and if result is :dropped { was.is_held() and (old self).gauge(was.side) == gauge_cells }
   }
 
+  // Every tick brings a tossed potato nearer to its hand, and one in a full hand nearer to a drop.
   claim if old @walk is some(was) and @walk is some(now) {
-    now.ticks_wincing <= was.ticks_wincing + 1
+    winces = was.is_held() and (old self).gauge(was.side) == gauge_cells
+    now.ticks_to_land == max(was.ticks_to_land - 1, 0)
+      and now.ticks_wincing == if winces { was.ticks_wincing + 1 } else { 0 }
   }
 
   // The player takes one step in a tick, just if a hand holds the potato and its gauge isn't full.
@@ -183,6 +186,7 @@ pub fn Hands.carry(edit self, skin: Heat) -> Outcome {
     steps = was.steps + if takes_step { 1 } else { 0 }
     if @walk is some(now) {
       (now.steps, now.distance, now.side) == (steps, was.distance, was.side)
+        and now.has_tossed == was.has_tossed
         and steps < was.distance
     } else {
       result is :dropped or steps >= was.distance

@@ -185,6 +185,14 @@ pub fn Supper.act(edit self, action: Action) {
       and now.has_tossed == (was.has_tossed or (action is :toss and old @hands.walk is not none))
   }
 
+  // The player can always toss a potato that's held, however late, and that ends its wince.
+  claim if action is :toss and old @hands.walk is some(was) and was.is_held() {
+    @hands.walk is some(now)
+      and now.side != was.side
+      and not now.is_held()
+      and now.ticks_wincing == 0
+  }
+
   // A probe with free hands always goes in, right where the stick is.
   claim if action is :probe and not old @is_over and old @hands.walk is none {
     @stick.pose is :probing and @stick.spot == old @stick.spot
@@ -276,6 +284,13 @@ pub fn Supper.tick(edit self) {
     }
   }
 
+  // Time never plays for the player: it doesn't toss the potato, or move, lift or lower the stick.
+  claim if @hands.walk is some(now) {
+    old @hands.walk is some(was) and (now.side, now.has_tossed) == (was.side, was.has_tossed)
+  }
+
+  claim (@stick.spot, @stick.pose) == (old @stick.spot, old @stick.pose)
+
   // A probe closes in on the heart of the potato that it's in, or else on the ash, and is recorded.
   claim if not old @is_over and @stick.pose is :probing {
     @reading_at(@stick.spot) == @stick.heat
@@ -319,6 +334,10 @@ fn Supper.carry_to(edit self, friend: Friend) {
     if (old @places)[i] is :in_hand {
       are_palms_fair(old @hands, @hands, @potatoes[i].layers[0].heat)
     }
+  }
+
+  claim if @hands.walk is some(now) {
+    old @hands.walk is some(was) and (now.side, now.has_tossed) == (was.side, was.has_tossed)
   }
 
   match @hands.carry(@potato_of(friend).layers[skin].heat) {
