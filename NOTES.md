@@ -5,6 +5,17 @@
   and counted.
 - Must even a lukewarm potato be tossed? Here it must: hot ash clings to every potato, so no palm
   lasts the whole walk.
+- Should a brief probe mislead? Here the stick lags, and the pit and the remark give its heat as the
+  heart's. After hot ash, a probe of 0.2 s marks a 15° potato as 93°, and the mark stays. They could
+  give the true heat at once, and leave the lag to the thermometer.
+- Should the potatoes rest before they're cut? Here supper ends as the last one arrives, so a small
+  one that's dug at 90° from 180° ash has a raw heart if it's last, and a fluffy one if it has time
+  to rest. They could all finish cooking first.
+- Must it be playable over a slow link? In color the pit sends 400 to 600 KB a second. Time stops
+  for a terminal that takes no output, but not for frames that ssh has queued, so a drop can still
+  come before its warning is seen. It could flicker less, or ask the terminal to confirm each frame.
+- Should the ash's heat show without colors? Here ash at 180° looks like cold ash, so only the embers
+  and the stick tell. It could have shades of its own, which would make embers harder to see.
 
 ## Rules that must always hold
 1. Each layer of a potato cooks by the heat that reached it, and heat gets there only through the

@@ -13,7 +13,7 @@ It needs a terminal of 80 by 24, and looks best with 256 colors or more.
 | At the fire | |
 |-|-|
 | Arrows | Move the stick. |
-| Space | Probe. The stick reads a potato's heart, which is ready near 90°. In bare ash, a number counts the potatoes in the eight patches around. |
+| Space | Probe. In about a second the stick reads a potato's heart, which is ready near 90°. In bare ash, a number counts the potatoes in the eight patches around. |
 | r | Lower or lift the rake, which drags embers as you move. Ash near 180° cooks well. |
 | Enter | Dig. |
 | c | Call supper now. |
@@ -38,14 +38,15 @@ These hold for every seed and whatever the player does. Time goes in ticks.
   rake leaves and the one that it enters. Digging lets half the heat out of one patch.
 - **Where potatoes go.** Each starts in a patch of its own, and stays there until that patch is dug.
   Digging there with free hands always lifts it. One on a plate or in the dirt stays there.
-- **The stick.** A probe closes in on the heat of the potato's heart, or of the ash if there's no
-  potato. Only probing a patch changes its reading.
+- **The stick.** Every probe leaves a reading, and only probing a patch changes it. It starts at the
+  stick's own heat, and closes in on the potato's heart, or on the ash if there's no potato. So a
+  brief probe can be far off.
 - **Palms.** A palm is heated by the skin of the potato that it holds, and stung by a catch. Left
   empty, it cools more slowly than it heats. Its gauge is its heat, rounded down.
 - **Drops.** A potato is dropped only by the hand that holds it, after that hand's gauge has been
-  full for eight ticks. A toss starts that count again.
-- **Plates.** A potato reaches a plate only after a toss, and after all the steps to its owner's
-  plate, at one step a tick at most.
+  full for eight ticks. Until then the player can always toss it, which starts that count again.
+- **Plates.** A potato reaches a plate only after the player has tossed it, and after all the steps
+  to its owner's plate, at one step a tick at most.
 - **The end.** Supper ends just when the hands are empty and the player calls it, the embers are
   gone or no potato is left buried. After that nothing changes.
 - **The count.** It has every potato exactly once, in the place where it ended. The score is the
@@ -55,12 +56,14 @@ The proofs stop at the rules. They say nothing of the screen, the keys or the cl
 as given the numbers that tune the game, such as how much cooking counts as fluffy or burnt.
 
 ## What's only tested
-- **The walk's screen.** Each gauge is under its own hand. The gauge under the potato is shown full
-  for nine frames, or 0.45 s, before a drop, even across a pause, a resize or a stall.
+- **The walk's screen.** Each gauge is under its own hand. The terminal is sent nine frames, or
+  0.45 s, of a full gauge before a drop, even across a pause, a resize or a frozen terminal. A link
+  that holds frames back, as ssh can, may still show them too late.
 - **The last screen.** The names, the rings from skin to heart, the words and the score match the
   supper. Raw, fluffy and burnt look different, with or without color.
-- **The pit's screen.** It shows the readings, lumps, embers and heat, and gives away nothing about
-  a potato until the player probes on or beside it.
+- **The pit's screen.** It shows the readings, lumps and embers, and in color the heat. It gives
+  away nothing about a potato until the player probes on or beside it.
+- **That moving, raking and blowing take effect,** and the numbers of lumps.
 - **The keys, the clock and the seed,** and that time stops when it should.
 - **The tuning.** How fast heat spreads and potatoes cook, how far each plate is, that a person's
   reflexes are enough, and that careful play beats blind digging.
@@ -70,4 +73,5 @@ The arithmetic and indexes outside the rules, as in the drawing code, are checke
 ## The code
 In src/, the rules are in potato, pit, hands, supper and tally, and use no ports. The `_scene` files
 each draw a screen on a picture, view has the keys, and display tells whether the terminal is
-keeping up. screens.tests reads a drawn frame back, so that a test can check what a player would see.
+keeping up. screens.tests reads a drawn frame back, so that a test can check what a player would
+see.
