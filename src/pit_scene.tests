@@ -1,5 +1,6 @@
 import ./players { dig_up, go_to, juggle, spot_of, wait }
 import ./screens { Screen, channels }
+import ./supper { Action }
 
 fn look(game: Supper) -> Screen {
   Screen.showing(true, (edit picture) => draw(edit picture, game))
@@ -65,6 +66,51 @@ test "the remark says what the stick has found" {
   expect look(game).text(20).starts_with(words)
   game.act(:dig)
   expect look(game).text(20).starts_with("Only ash")
+}
+
+// With seed 7, Ada's huge potato lies here, just below the hot ash where the stick starts.
+const below_start = Spot { column: 4, row: 3 }
+
+// Heats the stick for a second, and then pushes it into the patch below.
+fn probe_with_hot_stick(edit game: Supper) {
+  game.act(:probe)
+  wait(edit game, 20)
+  game.act(:move(:down))
+  game.act(:probe)
+}
+
+test "a brief probe with a hot stick uncovers a cold potato, but gives no heat for its heart" {
+  var game = Supper.new(7)
+  probe_with_hot_stick(edit game)
+  wait(edit game, each(4, 0))
+  (stick, ash) = (game.stick.heat / 1000, game.pit.heat_at(below_start) / 1000)
+  expect stick > 80 and look(game).text(0, 63, 17) == "Stick {stick}°"
+  expect look(game).text(20)
+    == "Thunk! A huge potato, in ash at {ash}°. The stick is still settling."
+
+  game.act(:move(:up))
+  expect label(look(game), below_start) == "?"
+}
+
+test "a longer probe reads the heart, and a brief one leaves that reading alone" {
+  var game = Supper.new(7)
+  probe_with_hot_stick(edit game)
+  wait(edit game, 4)
+  for action in [Action.move(:up), :move(:down), :probe] { game.act(action) }
+  wait(edit game, 40)
+  expect look(game).text(20).starts_with("Thunk! A huge potato, 15° at its heart, in ash at")
+  expect label(look(game), below_start) == "15°"
+
+  game.act(:move(:up))
+  probe_with_hot_stick(edit game)
+  for _ in 0..4 {
+    expect label(look(game), below_start) == "15°"
+    expect look(game).text(20).ends_with("still settling.")
+    game.tick()
+  }
+
+  game.act(:move(:up))
+  expect label(look(game), below_start) == "15°"
 }
 
 test "the brackets are around the patch that the stick is in" {
