@@ -1,4 +1,4 @@
-import ./players { dig_up, go_to, juggle, spot_of, wait }
+import ./players { dig_up, go_to, juggle, spot_of, step_toward, wait }
 import ./screens { Screen, channels }
 import ./supper { Action }
 
@@ -111,6 +111,97 @@ test "a longer probe reads the heart, and a brief one leaves that reading alone"
 
   game.act(:move(:up))
   expect label(look(game), below_start) == "15°"
+}
+
+// Keeps the mark that each friend's potato should have, by watching the stick and the hearts.
+type Marker { game: Supper, marks: List<Text> = List.filled(5, "") }
+
+fn is_near_heart(game: Supper, friend: Friend) -> Bool {
+  -2000 <= game.stick.heat - game.potato_of(friend).layers[4].heat <= 2000
+}
+
+fn Marker.probed_friend(self) -> Friend? {
+  if @game.stick.pose is :probing { @game.owner_at(:buried(@game.stick.spot)) } else { none }
+}
+
+fn Marker.note(edit self) {
+  friend = @probed_friend() else return
+  if is_near_heart(@game, friend) {
+    @marks[Int(friend)] = "{@game.stick.heat / 1000}°"
+  } else if @marks[Int(friend)].is_empty() {
+    @marks[Int(friend)] = "?"
+  }
+}
+
+// Gets there between two ticks, so the stick keeps all its heat.
+fn Marker.jab(edit self, spot: Spot) {
+  while @game.stick.spot != spot { step_toward(edit @game, spot) }
+  @game.act(:probe)
+  @note()
+}
+
+fn Marker.wait(edit self, ticks: Int) {
+  for _ in 0..ticks {
+    @game.tick()
+    @note()
+  }
+}
+
+fn Marker.expect_true_screen(self) {
+  screen = look(@game)
+  expect Friend.all.map(friend => label(screen, spot_of(@game, friend))) == @marks
+
+  friend = @probed_friend() else return
+  (stick, ash) = (@game.stick.heat / 1000, @game.pit.heat_at(@game.stick.spot) / 1000)
+  build = @game.potato_of(friend).build
+  expect screen.text(20)
+    == if is_near_heart(@game, friend) {
+      "Thunk! A {build} potato, {stick}° at its heart, in ash at {ash}°."
+    } else {
+      "Thunk! A {build} potato, in ash at {ash}°. The stick is still settling."
+    }
+}
+
+type Ticks = Int where 0 <= it <= 30
+type Poke = potato(Friend, Ticks) | patch(Spot, Ticks) | linger(u8) | pull_out
+type Pokes = List<Poke> where it.size <= 12
+
+test "however the player probes, a heart's heat is shown just if it was read within 2°" (
+  seed: u8,
+  pokes: Pokes,
+) {
+  set_time_limit(120s)
+  var marker = Marker { game: Supper.new(Int(seed)) }
+  for poke in pokes {
+    match poke {
+      :potato(friend, ticks) => {
+        marker.jab(spot_of(marker.game, friend))
+        marker.wait(ticks)
+      }
+      :patch(spot, ticks) => {
+        marker.jab(spot)
+        marker.wait(ticks)
+      }
+      :linger(ticks) => marker.wait(Int(ticks))
+      :pull_out => marker.game.act(:switch_rake)
+    }
+
+    if marker.game.is_over { break }
+    marker.expect_true_screen()
+  }
+}
+
+test "a reading counts from the very tick that the stick settles, from above or below" {
+  var marker = Marker { game: Supper.new(7) }
+  if each(true, false) { marker.jab(marker.game.stick.spot) }
+  marker.wait(600)
+  marker.jab(spot_of(marker.game, each(Friend.ada, :bo)))
+  for _ in 0..20 {
+    marker.expect_true_screen()
+    marker.wait(1)
+  }
+
+  expect marker.marks.any(mark => mark.ends_with("°"))
 }
 
 test "the brackets are around the patch that the stick is in" {

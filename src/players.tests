@@ -12,16 +12,19 @@ pub fn spot_of(game: Supper, friend: Friend) -> Spot {
   spot
 }
 
+pub fn step_toward(edit game: Supper, spot: Spot) {
+  from = game.stick.spot
+  game.act(:move(match (spot.column - from.column).sign() {
+    -1 => :left
+    1 => :right
+    else => if spot.row < from.row { :up } else { :down }
+  }))
+}
+
 // Moves the stick, at five keys a second.
 pub fn go_to(edit game: Supper, spot: Spot) {
   while game.stick.spot != spot and not game.is_over {
-    from = game.stick.spot
-    game.act(:move(match (spot.column - from.column).sign() {
-      -1 => :left
-      1 => :right
-      else => if spot.row < from.row { :up } else { :down }
-    }))
-
+    step_toward(edit game, spot)
     wait(edit game, 4)
   }
 }

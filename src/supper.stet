@@ -105,6 +105,15 @@ pub type Supper {
       @readings[i] == (old @readings)[i] or (@stick.pose is :probing and i == @stick.spot.index())
     }
   }
+  // A buried potato's reading is only ever taken from a stick that's within 2° of its heart.
+  claim every method {
+    every i in 0..friend_count {
+      if @places[i] is :buried(spot) and @readings[spot.index()] != (old @readings)[spot.index()] {
+        @readings[spot.index()] == @stick.heat
+          and (@stick.heat - @potatoes[i].layers[potato.layer_count - 1].heat).abs() <= 2000
+      }
+    }
+  }
   // Cooking never reverses, whatever the player does.
   claim every method {
     every i in 0..friend_count { is_no_less_cooked((old @potatoes)[i], @potatoes[i]) }
