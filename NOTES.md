@@ -5,9 +5,6 @@
   and counted.
 - Must even a lukewarm potato be tossed? Here it must: hot ash clings to every potato, so no palm
   lasts the whole walk.
-- Should a brief probe mislead? Here the stick lags, and the pit and the remark give its heat as the
-  heart's. After hot ash, a probe of 0.2 s marks a 15° potato as 93°, and the mark stays. They could
-  give the true heat at once, and leave the lag to the thermometer.
 - Should the potatoes rest before they're cut? Here supper ends as the last one arrives, so a small
   one that's dug at 90° from 180° ash has a raw heart if it's last, and a fluffy one if it has time
   to rest. They could all finish cooking first.
@@ -27,6 +24,8 @@
 6. Raking neither makes nor loses embers, and the fire only ever dies down.
 7. A buried potato stays in its patch until it's dug, and one on a plate or in the dirt stays there.
 8. The pit gives away nothing about a potato until I probe on or beside it.
+9. Any heat that the pit or a remark gives for a potato's heart was read with the stick within 2° of
+   that heart.
 
 ## Other rules
 - A potato belongs to one friend and goes to that friend's plate. Ada's is the nearest, and Esme's
@@ -37,7 +36,10 @@
 - Supper ends when no potato is left buried, the last ember is gone, or the player calls it, but
   never during a walk. The fire burns on during a walk.
 - Digging lets half of a patch's heat out, whether or not a potato is there.
-- A reading stays on the pit until that patch is probed again. The numbers of lumps stay up to date.
+- The thermometer lags. While the stick is more than 2° from a potato's heart, the remark gives only
+  the potato's size and the ash's heat, and says that the stick is still settling.
+- However brief, a probe uncovers its patch at once. A potato's mark is the last reading that
+  counted, or "?" if there's none. The numbers of lumps stay up to date.
 - A patch holds only so many embers, and the rake leaves behind what doesn't fit. One big heap
   outlasts several thin ones.
 - A catch never misses. With a full gauge the player stops walking, and has 0.45 s to toss.

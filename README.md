@@ -13,7 +13,7 @@ It needs a terminal of 80 by 24, and looks best with 256 colors or more.
 | At the fire | |
 |-|-|
 | Arrows | Move the stick. |
-| Space | Probe. In about a second the stick reads a potato's heart, which is ready near 90°. In bare ash, a number counts the potatoes in the eight patches around. |
+| Space | Probe. In about a second the stick reads a potato's heart, which is ready near 90°. A potato with no reading yet is marked "?". In bare ash, a number counts the potatoes in the eight patches around. |
 | r | Lower or lift the rake, which drags embers as you move. Ash near 180° cooks well. |
 | Enter | Dig. |
 | c | Call supper now. |
@@ -38,9 +38,9 @@ These hold for every seed and whatever the player does. Time goes in ticks.
   rake leaves and the one that it enters. Digging lets half the heat out of one patch.
 - **Where potatoes go.** Each starts in a patch of its own, and stays there until that patch is dug.
   Digging there with free hands always lifts it. One on a plate or in the dirt stays there.
-- **The stick.** Every probe leaves a reading, and only probing a patch changes it. It starts at the
-  stick's own heat, and closes in on the potato's heart, or on the ash if there's no potato. So a
-  brief probe can be far off.
+- **The stick.** Every probe uncovers its patch at once, and nothing else does. The stick closes in
+  on the potato's heart, or on the ash if there's no potato. A buried potato's reading is taken just
+  when the stick is in it and within 2° of its heart, and otherwise stays as it was.
 - **Palms.** A palm is heated by the skin of the potato that it holds, and stung by a catch. Left
   empty, it cools more slowly than it heats. Its gauge is its heat, rounded down.
 - **Drops.** A potato is dropped only by the hand that holds it, after that hand's gauge has been
@@ -62,7 +62,8 @@ as given the numbers that tune the game, such as how much cooking counts as fluf
 - **The last screen.** The names, the rings from skin to heart, the words and the score match the
   supper. Raw, fluffy and burnt look different, with or without color.
 - **The pit's screen.** It shows the readings, lumps and embers, and in color the heat. It gives
-  away nothing about a potato until the player probes on or beside it.
+  away nothing about a potato until the player probes on or beside it. The marks and the remark give
+  a heart's heat only if it was read within 2°.
 - **That moving, raking and blowing take effect,** and the numbers of lumps.
 - **The keys, the clock and the seed,** and that time stops when it should.
 - **The tuning.** How fast heat spreads and potatoes cook, how far each plate is, that a person's

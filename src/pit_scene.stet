@@ -100,8 +100,8 @@ fn ash_color(fire: Pit, x: Int, y: Int) -> Rgb {
 
 fn draw_patch(edit picture: Picture, game: Supper, spot: Spot) {
   (left, top) = corner_of(spot)
-  reading = game.reading_at(spot)
-  is_found = reading is not none and game.owner_at(:buried(spot)) is not none
+  is_probed = game.is_probed(spot)
+  is_found = is_probed and game.owner_at(:buried(spot)) is not none
 
   // A heap grows outward from the middle of its patch, and any embers at all light a pixel.
   heap = fraction(game.pit.embers_at(spot), full_heap)
@@ -113,17 +113,17 @@ fn draw_patch(edit picture: Picture, game: Supper, spot: Spot) {
     for x in 0..patch_size {
       from_middle = fraction((2 * x - 5).abs() + (2 * y - 5).abs(), 10)
       rank = if (x, y) == (2, 1) { 0.0 } else { speckle(left + x, top + y, 2) + 0.3 * from_middle }
-      is_under_text = reading is not none and y / 2 == 1 and (is_found or 2 <= x <= 3)
+      is_under_text = is_probed and y / 2 == 1 and (is_found or 2 <= x <= 3)
       if rank < heap and not is_under_text {
         picture.paint(left + x, top + y, ember_color(left + x, top + y, game.ticks))
       }
     }
   }
 
-  last = reading else return
+  if not is_probed { return }
   lumps = game.lumps_around(spot)
   (text, color) = if is_found {
-    ("{degrees(last)}°", 0xffffff)
+    (if game.reading_at(spot) is some(last) { "{degrees(last)}°" } else { "?" }, 0xffffff)
   } else if lumps > 0 {
     ("{lumps}", lump_color)
   } else {
@@ -180,7 +180,10 @@ fn probe_remark(game: Supper) -> Text {
   if game.owner_at(:buried(spot)) is some(friend) {
     build = game.potato_of(friend).build
     ash = degrees(game.pit.heat_at(spot))
-    return "Thunk! A {build} potato, {degrees(game.stick.heat)}° at its heart, in ash at {ash}°."
+    return match game.live_reading() {
+      some(heat) => "Thunk! A {build} potato, {degrees(heat)}° at its heart, in ash at {ash}°."
+      none => "Thunk! A {build} potato, in ash at {ash}°. The stick is still settling."
+    }
   }
 
   match game.lumps_around(spot) {

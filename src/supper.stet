@@ -5,7 +5,7 @@ must only panic explicitly
 import random
 import ./friends { Friend, friend_count }
 import ./hands { Hands, Side, Walk, are_palms_fair, gauge_cells }
-import ./heat { Heat, night_air }
+import ./heat { Heat, degree, night_air }
 import ./pit { Direction, Pit, Spot, all_spots, has_burned_on, patch_count }
 import ./potato { Build, Potato, heart, is_baked_fairly, is_no_less_cooked, skin }
 
@@ -13,6 +13,9 @@ pub const ticks_per_second = 20
 
 // In each tick the stick closes one part in this many of the gap to what it's stuck in.
 const stick_slowness = 4
+
+// A probe in a potato counts only while the stick is this close to the heart's heat.
+const settled_within = 2 * degree
 
 pub type Place = buried(Spot) | in_hand | on_plate | in_dirt
 pub type Pose = raised | raking | probing
@@ -29,7 +32,8 @@ pub type Supper {
   // These two have an item for each friend.
   pub readonly potatoes: [Potato; friend_count],
   pub readonly places: [Place; friend_count],
-  // What the stick last read at each spot that has been probed.
+  // These two have an item for each patch. A probe that never counted leaves no reading.
+  probed: [Bool; patch_count] = [false; patch_count],
   readings: [Heat?; patch_count] = [none; patch_count],
   pub readonly news: News = :quiet,
   pub readonly ticks: Int = 0,
@@ -97,8 +101,13 @@ pub type Supper {
   claim every method except [tick] {
     @potatoes == old @potatoes and every i in 0..patch_count { @pit.heat[i] <= (old @pit).heat[i] }
   }
-  // From the moment that a probe goes in, its patch has the stick's reading.
-  claim if @stick.pose is :probing { @readings[@stick.spot.index()] == @stick.heat }
+  // A patch is uncovered from the moment that a probe goes in, for good, and by nothing else.
+  claim if @stick.pose is :probing { @probed[@stick.spot.index()] }
+  claim every method {
+    every i in 0..patch_count {
+      @probed[i] == ((old @probed)[i] or (@stick.pose is :probing and i == @stick.spot.index()))
+    }
+  }
   // A reading changes only where the stick is probing.
   claim every method {
     every i in 0..patch_count {
@@ -122,6 +131,7 @@ pub type Supper {
 pub fn Supper.new(seed: Int) -> Supper {
   claim not result.is_over and every place in result.places { place is :buried(_) }
   claim every reading in result.readings { reading is none }
+  claim not result.probed.has(true)
 
   var rng = random.new(seed)
   spots = rng.sample(all_spots, friend_count)
@@ -143,6 +153,9 @@ pub fn Supper.new(seed: Int) -> Supper {
 
 pub fn Supper.potato_of(self, friend: Friend) -> Potato { @potatoes[Int(friend)] }
 pub fn Supper.place_of(self, friend: Friend) -> Place { @places[Int(friend)] }
+pub fn Supper.is_probed(self, spot: Spot) -> Bool { @probed[spot.index()] }
+
+// The last reading that counted at this spot.
 pub fn Supper.reading_at(self, spot: Spot) -> Heat? { @readings[spot.index()] }
 
 // Returns the friend whose potato is in this place.
@@ -163,6 +176,21 @@ pub fn Supper.heat_around(self, place: Place) -> Heat {
   claim result == if place is :buried(spot) { @pit.heat[spot.index()] } else { night_air }
 
   if place is :buried(spot) { @pit.heat_at(spot) } else { night_air }
+}
+
+// What a probe reads right now. It reads nothing in a potato while the stick is still settling.
+pub fn Supper.live_reading(self) -> Heat? {
+  claim if @probe_counts() { result == @stick.heat } else { result is none }
+
+  if @stick.pose is not :probing { return none }
+  friend = @owner_at(:buried(@stick.spot)) else return @stick.heat
+  gap = @stick.heat - @potato_of(friend).layers[heart].heat
+  if gap.abs() <= settled_within { @stick.heat } else { none }
+}
+
+spec fn Supper.probe_counts(self) -> Bool {
+  @stick.pose is :probing
+    and (not @places.has(:buried(@stick.spot)) or (@stick.heat - @heat_at_tip()).abs() <= 2000)
 }
 
 // The stick is put down while a potato is being carried.
@@ -202,9 +230,11 @@ pub fn Supper.act(edit self, action: Action) {
       and now.ticks_wincing == 0
   }
 
-  // A probe with free hands always goes in, right where the stick is.
+  // A probe with free hands always goes in, right where the stick is, and is recorded if it counts.
   claim if action is :probe and not old @is_over and old @hands.walk is none {
-    @stick.pose is :probing and @stick.spot == old @stick.spot
+    @stick.pose is :probing
+      and @stick.spot == old @stick.spot
+      and (not @probe_counts() or @reading_at(@stick.spot) == @stick.heat)
   }
 
   // The player can call supper whenever the hands are empty, and no other action ends it.
@@ -234,7 +264,14 @@ fn Supper.hold_stick(edit self, pose: Pose) {
   @news = :quiet
 
   // The stick may move on before the next tick.
-  if pose is :probing { @readings[@stick.spot.index()] = @stick.heat }
+  if pose is :probing {
+    @probed[@stick.spot.index()] = true
+    @record_reading()
+  }
+}
+
+fn Supper.record_reading(edit self) {
+  if @live_reading() is some(heat) { @readings[@stick.spot.index()] = heat }
 }
 
 fn Supper.move_stick(edit self, direction: Direction) {
@@ -300,11 +337,13 @@ pub fn Supper.tick(edit self) {
 
   claim (@stick.spot, @stick.pose) == (old @stick.spot, old @stick.pose)
 
-  // A probe closes in on the heart of the potato that it's in, or else on the ash, and is recorded.
+  // A probe closes in on the heart of the potato that it's in, or else on the ash.
   claim if not old @is_over and @stick.pose is :probing {
-    @reading_at(@stick.spot) == @stick.heat
-      and closes_in(old @stick.heat, @stick.heat, @heat_at_tip())
+    closes_in(old @stick.heat, @stick.heat, @heat_at_tip())
   }
+
+  // It's recorded whenever it counts.
+  claim if not old @is_over and @probe_counts() { @reading_at(@stick.spot) == @stick.heat }
 
   // The fire burns on in every tick, even during a walk, until supper ends. Then all stands still.
   claim if old @is_over { self == old self } else { has_burned_on(old @pit, @pit) }
@@ -326,6 +365,8 @@ pub fn Supper.tick(edit self) {
 
 // A stick that's pushed into a potato reaches its heart.
 fn Supper.warm_stick(edit self) {
+  claim if @stick.pose is :probing { closes_in(old @stick.heat, @stick.heat, @heat_at_tip()) }
+
   spot = @stick.spot
   felt = match @owner_at(:buried(spot)) {
     _ if @stick.pose is not :probing => night_air
@@ -334,7 +375,7 @@ fn Supper.warm_stick(edit self) {
   }
 
   @stick.heat += (felt - @stick.heat) / stick_slowness
-  if @stick.pose is :probing { @readings[spot.index()] = @stick.heat }
+  @record_reading()
 }
 
 fn Supper.carry_to(edit self, friend: Friend) {

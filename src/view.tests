@@ -4,6 +4,7 @@ import ./friends { Friend }
 import ./heat { degrees }
 import ./players { dig_up, go_to, juggle, spot_of, wait }
 import ./screens { Screen }
+import ./supper { Supper }
 
 type Player { app: App, session: ui.Session }
 
@@ -68,6 +69,20 @@ test "a probe leaves its mark even if the next arrow comes before a tick" {
 
   // Three potatoes lie around the middle patch of this fire.
   expect Screen.of(player.frame()).text(10, 28, 6) == "3"
+}
+
+test "a potato that's probed between two ticks with a hot stick is marked ?" {
+  var player = Player.new()
+  player.app.game = Supper.new(7)
+  _ = player.press(" ")
+  _ = player.wait(20)
+  _ = player.press("\x1b[B \x1b[A")
+  expect player.app.game.ticks == 20 and Screen.of(player.frame()).text(13, 28, 6) == "?"
+}
+
+test "the help explains ?" {
+  var player = Player.beginner()
+  expect player.look().contains("A ? is a potato with no reading: probe until the stick settles.")
 }
 
 test "the fire goes on without any keys" {
