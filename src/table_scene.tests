@@ -162,6 +162,53 @@ test "the last screen is true of any supper" (seed: u8, turns: [(Seconds, Fate);
   expect 0 <= check_last_screen(play(Int(seed), turns)) <= 25
 }
 
+// With seed 7, Bo's small potato lies just above the start.
+fn probe_bos_until(reading: Int) -> Supper {
+  var game = Supper.new(7)
+  game.act(:move(:up))
+  game.act(:probe)
+  while game.stick.heat < reading * degree { game.tick() }
+  game
+}
+
+// Calls supper, and returns the score and all that's written at Bo's seat.
+fn call_and_cut_bos(edit game: Supper) -> (Int, Text) {
+  game.act(:call_supper)
+  screen = Screen.showing(true, (edit picture) => draw(edit picture, game, ticks_to_cut_all))
+  names = List.filled_by(5, seat => screen.text(1, 16 * seat, 16))
+  seat = names.find("Bo") else panic("everyone has a seat")
+  (caption, said) = (screen.text(2, 16 * seat, 16), screen.text(19, 16 * seat, 16))
+  (check_last_screen(game), "{caption}: {words_at(screen, seat).join(" ")} {said}")
+}
+
+test "a served potato rests before it's cut, however soon supper is called" {
+  (reading, score, cut) = each(
+    (90, 5, `on a plate: fluffy fluffy fluffy fluffy fluffy "Heavenly!"`),
+    (30, 2, `on a plate: fluffy fluffy raw raw raw "Is it a rock?"`),
+  )
+
+  var game = probe_bos_until(reading)
+  game.act(:dig)
+  juggle(edit game)
+  wait(edit game, each(0, 60) * 20)
+  expect call_and_cut_bos(edit game) == (score, cut)
+}
+
+test "a dropped potato rests too, and still scores nothing" {
+  var game = probe_bos_until(80)
+  game.act(:dig)
+  game.act(:toss)
+  while game.hands.walk is not none { game.tick() }
+  expect call_and_cut_bos(edit game)
+    == (0, `in the dirt: fluffy fluffy fluffy fluffy fluffy "Gritty."`)
+}
+
+test "a potato that's still buried is cut as it was" {
+  var game = probe_bos_until(70)
+  expect call_and_cut_bos(edit game)
+    == (0, `in the ash: fluffy fluffy fluffy raw raw "There it is."`)
+}
+
 expect verdict(0).contains("sandwiches") and verdict(25).contains("Perfect")
 expect not verdict(24).contains("Perfect")
 
