@@ -107,6 +107,12 @@ pub fn Potato.bake(edit self, around: Heat) {
   }
 }
 
+pub fn Potato.is_cooking(self) -> Bool {
+  claim result == any layer in @layers { layer.heat >= 71 * degree }
+
+  @layers.any(layer => cooking_rate(layer.heat) > 0)
+}
+
 pub fn Potato.count(self, doneness: Doneness) -> Int {
   claim 0 <= result <= layer_count
 

@@ -69,6 +69,10 @@ pub type Supper {
   }
   // Supper never ends in the middle of a walk.
   claim if @is_over { @hands.walk is none }
+  // However it ends, no potato on a plate or in the dirt is cut while it's still cooking.
+  claim every i in 0..friend_count {
+    if @is_over and @places[i] is :on_plate | :in_dirt { not @potatoes[i].is_cooking() }
+  }
   // A potato lands in the dirt only from a hand whose gauge has been full for eight ticks already.
   claim every method {
     every i in 0..friend_count {

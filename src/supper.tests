@@ -165,6 +165,52 @@ test "a dead fire ends supper, but not until the walk is done" {
   expect game.is_over and game.place_of(:ada) == :on_plate
 }
 
+fn cooking_of(cut: Potato) -> List<Int> { cut.layers.map(layer => Int(layer.cooking)) }
+
+// Ten minutes in the night air, after which even the hottest potato is long past cooking.
+fn left_to_cool(take lifted: Potato) -> Potato {
+  for _ in 0..12_000 { lifted.bake(night_air) }
+  lifted
+}
+
+type Seconds = Int where 0 <= it <= 30
+data Turn { delay: Seconds, is_dropped: Bool }
+type Early = Int where 1 <= it < friend_count
+type Finish = last_potato | call_after(Early, Seconds) | fire_dies_after(Early, Seconds)
+
+test "however and whenever supper ends, a lifted potato cuts as if it had long cooled" (
+  seed: u8,
+  turns: [Turn; friend_count],
+  finish: Finish,
+) {
+  (lifts, last_delay) = match finish {
+    :last_potato => (friend_count, 0)
+    :call_after(count, delay) | :fire_dies_after(count, delay) => (count, delay)
+  }
+
+  var game = Supper.new(Int(seed)), cooled = List<Potato>()
+  for at, turn in turns[..lifts] {
+    wait(edit game, turn.delay * ticks_per_second)
+    dig_up(edit game, Friend.all[at])
+    cooled.push(left_to_cool(game.potatoes[at]))
+    if not turn.is_dropped { juggle(edit game) }
+    while game.hands.walk is not none { game.tick() }
+  }
+
+  wait(edit game, last_delay * ticks_per_second)
+  match finish {
+    :last_potato => {}
+    :call_after(_, _) => game.act(:call_supper)
+    :fire_dies_after(_, _) => {
+      game.pit = Pit.cold()
+      game.tick()
+    }
+  }
+
+  expect game.is_over
+  expect game.potatoes[..lifts].map(cooking_of) == cooled.map(cooking_of)
+}
+
 test "nothing changes once supper has been called" (action: Action) {
   var game = Supper.new(1)
   go_to(edit game, spot_of(game, :ada))
