@@ -5,9 +5,6 @@
   and counted.
 - Must even a lukewarm potato be tossed? Here it must: hot ash clings to every potato, so no palm
   lasts the whole walk.
-- Should the potatoes rest before they're cut? Here supper ends as the last one arrives, so a small
-  one that's dug at 90° from 180° ash has a raw heart if it's last, and a fluffy one if it has time
-  to rest. They could all finish cooking first.
 - Must it be playable over a slow link? In color the pit sends 400 to 600 KB a second. Time stops
   for a terminal that takes no output, but not for frames that ssh has queued, so a drop can still
   come before its warning is seen. It could flicker less, or ask the terminal to confirm each frame.
@@ -16,8 +13,8 @@
 
 ## Rules that must always hold
 1. Each layer of a potato cooks by the heat that reached it, and heat gets there only through the
-   layers around it.
-2. Cooking never reverses.
+   layers around it. That holds in resting too.
+2. Cooking never reverses, even in resting.
 3. A hand drops its potato only after I've seen its gauge full.
 4. No potato reaches a plate without being tossed.
 5. Every buried potato appears exactly once in the final count.
@@ -26,13 +23,18 @@
 8. The pit gives away nothing about a potato until I probe on or beside it.
 9. Any heat that the pit or a remark gives for a potato's heart was read with the stick within 2° of
    that heart.
+10. Once a potato is on a plate or in the dirt, how it cuts open doesn't depend on when supper ends.
 
 ## Other rules
 - A potato belongs to one friend and goes to that friend's plate. Ada's is the nearest, and Esme's
   the farthest.
 - The hotter a potato's skin, the faster it heats the palm.
 - A bigger potato takes longer to heat through.
-- A lifted potato goes on cooking from its own heat as it cools, until supper ends.
+- A lifted potato goes on cooking from its own heat as it cools. However supper ends, each one on a
+  plate or in the dirt first rests in the night air, until no layer is hot enough to cook. That can
+  burn a layer, and the player doesn't wait for it.
+- The rings, words, comments and score all give the rested potato. One that's still buried is cut as
+  it was when supper ended.
 - Supper ends when no potato is left buried, the last ember is gone, or the player calls it, but
   never during a walk. The fire burns on during a walk.
 - Digging lets half of a patch's heat out, whether or not a potato is there.

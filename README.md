@@ -1,8 +1,9 @@
 # Hot Potato Supper
 
 Five friends each buried a potato in the campfire, and nobody remembers where. Find the potatoes,
-cook them and juggle them to their plates before the fire dies, in about four minutes. Then they're
-all cut open, and each fluffy layer on a plate scores a point, out of 25.
+cook them and juggle them to their plates before the fire dies, in about four minutes. A lifted potato
+goes on cooking until it has cooled. Then they're all cut open, and each fluffy layer on a plate
+scores a point, out of 25.
 
     stet build
     tmp/main             # a new fire
@@ -49,6 +50,9 @@ These hold for every seed and whatever the player does. Time goes in ticks.
   to its owner's plate, at one step a tick at most.
 - **The end.** Supper ends just when the hands are empty and the player calls it, the embers are
   gone or no potato is left buried. After that nothing changes.
+- **Resting.** However supper ends, each potato on a plate or in the dirt first cools in the night
+  air, by the rules above, until no layer is hot enough to cook. That always finishes. Once a potato
+  is lifted, neither time nor the player changes how it cuts open. A buried one gets no rest.
 - **The count.** It has every potato exactly once, in the place where it ended. The score is the
   number of fluffy layers on plates.
 

@@ -113,6 +113,57 @@ pub fn Potato.is_cooking(self) -> Bool {
   @layers.any(layer => cooking_rate(layer.heat) > 0)
 }
 
+// This potato after a tick in the night air.
+pub fn Potato.cooled(self) -> Potato {
+  claim is_baked_fairly(self, result, night_air)
+  claim if @is_cooking() { stored_heat(result) < stored_heat(self) }
+
+  var next = copy self
+  next.bake(night_air)
+  next
+}
+
+// Shows that resting comes to an end. With these weights, the flows of a tick in the night air add
+// up to a loss that grows with every layer's heat, and outweighs their rounding.
+spec fn stored_heat(lifted: Potato) -> Int {
+  5 * lifted.layers[0].heat
+    + 9 * lifted.layers[1].heat
+    + 12 * lifted.layers[2].heat
+    + 14 * lifted.layers[3].heat
+    + 15 * lifted.layers[4].heat
+}
+
+pub spec fn rested(lifted: Potato) -> Potato {
+  decreases stored_heat(lifted)
+
+  if lifted.is_cooking() { rested(lifted.cooled()) } else { lifted }
+}
+
+// Leaves it in the night air until no layer is hot enough to cook.
+pub fn Potato.rest(edit self) {
+  claim terminates
+  claim self == rested(old self) and not @is_cooking()
+  claim is_no_less_cooked(old self, self)
+
+  while @is_cooking() {
+    invariant rested(self) == rested(old self) and is_no_less_cooked(old self, self)
+    decreases stored_heat(self)
+
+    self = @cooled()
+  }
+}
+
+// Whether the two will be cooked just the same, layer for layer, once they've rested.
+pub spec fn will_cut_alike(one: Potato, other: Potato) -> Bool {
+  every depth in 0..layer_count {
+    rested(one).layers[depth].cooking == rested(other).layers[depth].cooking
+  }
+}
+
+pub proof fn waiting_changes_no_cut(lifted: Potato) {
+  claim will_cut_alike(lifted, lifted.cooled())
+}
+
 pub fn Potato.count(self, doneness: Doneness) -> Int {
   claim 0 <= result <= layer_count
 

@@ -34,3 +34,10 @@ test "a potato cools in the air, and stays cooked" {
   for _ in 0..10_000 { potato.bake(night_air) }
   expect potato.layers[heart].heat < 20 * degree and potato.count(:fluffy) == 5
 }
+
+test "resting can burn a layer" {
+  var potato = baked(:huge, 400, 24)
+  expect cut_open(potato) == "fluffy fluffy fluffy raw raw"
+  potato.rest()
+  expect cut_open(potato) == "burnt fluffy fluffy fluffy fluffy"
+}

@@ -7,7 +7,9 @@ import ./friends { Friend, friend_count }
 import ./hands { Hands, Side, Walk, are_palms_fair, gauge_cells }
 import ./heat { Heat, degree, night_air }
 import ./pit { Direction, Pit, Spot, all_spots, has_burned_on, patch_count }
-import ./potato { Build, Potato, heart, is_baked_fairly, is_no_less_cooked, skin }
+import ./potato {
+  Build, Potato, heart, is_baked_fairly, is_no_less_cooked, rested, skin, will_cut_alike,
+}
 
 pub const ticks_per_second = 20
 
@@ -73,6 +75,12 @@ pub type Supper {
   claim every i in 0..friend_count {
     if @is_over and @places[i] is :on_plate | :in_dirt { not @potatoes[i].is_cooking() }
   }
+  // Once it's lifted, neither time nor the player changes how a potato will cut open.
+  claim every method {
+    every i in 0..friend_count {
+      (old @places)[i] is :buried(_) or will_cut_alike((old @potatoes)[i], @potatoes[i])
+    }
+  }
   // A potato lands in the dirt only from a hand whose gauge has been full for eight ticks already.
   claim every method {
     every i in 0..friend_count {
@@ -101,9 +109,15 @@ pub type Supper {
   // The fire only ever dies down, and only time burns it.
   claim every method { @pit.embers.sum() <= (old @pit).embers.sum() }
   claim every method except [tick] { @pit.embers.sum() == (old @pit).embers.sum() }
-  // Only time cooks a potato or heats a patch.
+  // Only time heats a patch, and only time or the rest at the end of supper cooks a potato.
   claim every method except [tick] {
-    @potatoes == old @potatoes and every i in 0..patch_count { @pit.heat[i] <= (old @pit).heat[i] }
+    every i in 0..patch_count { @pit.heat[i] <= (old @pit).heat[i] }
+  }
+  claim every method except [tick, bake_potatoes] {
+    every i in 0..friend_count {
+      rests = @is_over and not old @is_over and @places[i] is :on_plate | :in_dirt
+      @potatoes[i] == if rests { rested((old @potatoes)[i]) } else { (old @potatoes)[i] }
+    }
   }
   // A patch is uncovered from the moment that a probe goes in, for good, and by nothing else.
   claim if @stick.pose is :probing { @probed[@stick.spot.index()] }
@@ -259,8 +273,19 @@ pub fn Supper.act(edit self, action: Action) {
     :switch_rake => @hold_stick(if @stick.pose is :raking { :raised } else { :raking })
     :probe => @hold_stick(:probing)
     :dig => @dig()
-    :call_supper => @is_over = true
+    :call_supper => @end()
   }
+}
+
+fn Supper.end(edit self) {
+  require @hands.walk is none and not @is_over
+  claim @is_over
+
+  for i in 0..friend_count {
+    if @places[i] is :on_plate | :in_dirt { @potatoes[i].rest() }
+  }
+
+  @is_over = true
 }
 
 fn Supper.hold_stick(edit self, pose: Pose) {
@@ -311,15 +336,20 @@ spec fn closes_in(was: Int, now: Int, goal: Int) -> Bool {
 }
 
 pub fn Supper.tick(edit self) {
-  // Every potato is baked by the ash that it lies in, or else cooled by the night.
+  // Every potato is baked by the ash that it lies in, or else cooled by the night. If this tick
+  // ends supper, the lifted ones then rest.
   claim old @is_over or every i in 0..friend_count {
-    is_baked_fairly((old @potatoes)[i], @potatoes[i], (old self).heat_around((old @places)[i]))
+    if @is_over and @places[i] is :on_plate | :in_dirt {
+      @potatoes[i] == rested((old @potatoes)[i].cooled())
+    } else {
+      is_baked_fairly((old @potatoes)[i], @potatoes[i], (old self).heat_around((old @places)[i]))
+    }
   }
 
   // A palm is heated by the skin of the potato that it holds, and otherwise cools.
   claim every i in 0..friend_count {
     if (old @places)[i] is :in_hand {
-      are_palms_fair(old @hands, @hands, @potatoes[i].layers[0].heat)
+      are_palms_fair(old @hands, @hands, (old @potatoes)[i].cooled().layers[0].heat)
     }
   }
 
@@ -359,17 +389,31 @@ pub fn Supper.tick(edit self) {
         and (@pit.embers.all(heap => heap == 0) or @places.all(place => place is not :buried(_))))
 
   if @is_over { return }
-  for i in 0..friend_count { @potatoes[i].bake(@heat_around(@places[i])) }
+  @bake_potatoes()
   @pit.tick()
   @warm_stick()
   if @owner_at(:in_hand) is some(friend) { @carry_to(friend) } else { @hands.rest() }
   @ticks += 1
-  @is_over = @hands.walk is none and (@pit.is_dead() or @buried_count() == 0)
+  if @hands.walk is none and (@pit.is_dead() or @buried_count() == 0) { @end() }
+}
+
+fn Supper.bake_potatoes(edit self) {
+  require not @is_over
+  claim every i in 0..friend_count {
+    is_baked_fairly((old @potatoes)[i], @potatoes[i], @heat_around(@places[i]))
+      and (@places[i] is :buried(_) or @potatoes[i] == (old @potatoes)[i].cooled())
+  }
+
+  for i in 0..friend_count {
+    proof potato.waiting_changes_no_cut(@potatoes[i])
+    @potatoes[i].bake(@heat_around(@places[i]))
+  }
 }
 
 // A stick that's pushed into a potato reaches its heart.
 fn Supper.warm_stick(edit self) {
   claim if @stick.pose is :probing { closes_in(old @stick.heat, @stick.heat, @heat_at_tip()) }
+  claim if @probe_counts() { @reading_at(@stick.spot) == @stick.heat }
 
   spot = @stick.spot
   felt = match @owner_at(:buried(spot)) {

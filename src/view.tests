@@ -80,9 +80,10 @@ test "a potato that's probed between two ticks with a hot stick is marked ?" {
   expect player.app.game.ticks == 20 and Screen.of(player.frame()).text(13, 28, 6) == "?"
 }
 
-test "the help explains ?" {
+test "the help explains ?, and that a lifted potato goes on cooking" {
   var player = Player.beginner()
   expect player.look().contains("A ? is a potato with no reading: probe until the stick settles.")
+  expect player.look().contains("A lifted potato goes on cooking")
 }
 
 test "the fire goes on without any keys" {
