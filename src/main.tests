@@ -4,6 +4,7 @@ import system { FakeEnv, FakeLog, FakeStdin, FakeStdout }
 import tasks
 import unix { FakeTerminal }
 import extra/tui
+import ./pit { Spot }
 import ./screens { Screen }
 
 with Env = FakeEnv.new(),
@@ -73,6 +74,33 @@ test "pictures are in shades just if the terminal has too few colors, or NO_COLO
   Stdin.after(1s, "q")
   expect main() == 0
   expect Stdout.out.contains("░") == has_shades and Stdout.out.contains("▀") != has_shades
+}
+
+test "without colors, hot ash, cooler ash, embers and stones all look different" {
+  run_as_written()
+  Env.arguments = ["--seed", "7"]
+  (term, no_color) = each(("xterm-256color", true), ("xterm", false))
+  Env.vars["TERM"] = term
+  if no_color { Env.vars["NO_COLOR"] = "1" }
+  Stdin.after(100ms, " ")
+  Stdin.after(600ms, "q")
+  expect main() == 0
+
+  var pane = tui.Pane.new(80, 24, 0)
+  for call in Stdout.write_unbuffered.calls {
+    _ = pane.push(call.args.data)
+    if pane.frame(0).text().contains("Still buried") { break }
+  }
+
+  // The stick starts in column 4. Column 5 is at about 150°, and column 2 at about 87°.
+  screen = Screen.of(pane.frame(0))
+  hot = Set.of(screen.patch(Spot { column: 5, row: 2 }))
+  cool = Set.of(screen.patch(Spot { column: 2, row: 2 }))
+  stones = Set.of(screen.stones())
+  expect not hot.has_any(cool) and not hot.has_any(stones)
+
+  heap = Set.of(screen.patch(Spot { column: 3, row: 2 }))
+  expect not hot.union(cool).union(stones).has_all(heap)
 }
 
 // A terminal that takes no output between these two times, as when it's frozen or its link is down.

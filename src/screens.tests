@@ -1,6 +1,7 @@
 // Reads a drawn frame back as a player sees it, for the tests to share.
 import extra/tui { Color, Frame, Style }
 import ./picture { Picture, Rgb, night }
+import ./pit { Spot }
 
 data Cell { char: Char, style: Style }
 pub type Screen { rows: List<List<Cell>> }
@@ -49,6 +50,17 @@ fn to_rgb(color: Color) -> Rgb {
 }
 
 pub fn channels(color: Rgb) -> (Int, Int, Int) { (color >> 16, (color >> 8) & 255, color & 255) }
+
+// The three rows of six cells that show a patch of the pit.
+pub fn Screen.patch(self, spot: Spot) -> List<Char> {
+  List.filled_by(18, i => @char(4 + 6 * spot.column + i % 6, 3 + 3 * spot.row + i / 6))
+}
+
+// The cells just outside the pit, on all four sides.
+pub fn Screen.stones(self) -> List<Char> {
+  [2, 18].flat_map(row => List.filled_by(54, i => @char(4 + i, row)))
+    + [2, 3, 58, 59].flat_map(column => List.filled_by(15, i => @char(column, 3 + i)))
+}
 
 // The cells between each pair of brackets on the walk's screen, from left to right.
 pub data Gauge { left: Int, right: Int, lit: Int }
