@@ -2,8 +2,8 @@ import ./players { dig_up, go_to, juggle, spot_of, step_toward, wait }
 import ./screens { Screen, channels }
 import ./supper { Action }
 
-fn look(game: Supper) -> Screen {
-  Screen.showing(true, (edit picture) => draw(edit picture, game))
+fn look(game: Supper, has_color: Bool = true) -> Screen {
+  Screen.showing(has_color, (edit picture) => draw(edit picture, game))
 }
 
 // What's written in the middle of a patch.
@@ -15,6 +15,11 @@ fn probe(edit game: Supper, spot: Spot) {
   go_to(edit game, spot)
   game.act(:probe)
   wait(edit game, 20)
+}
+
+fn rake_to(edit game: Supper, spot: Spot) {
+  if game.stick.pose is not :raking { game.act(:switch_rake) }
+  go_to(edit game, spot)
 }
 
 // Counts the buried potatoes that are at most a column and a row away.
@@ -238,6 +243,76 @@ test "much hotter ash is always redder" {
 
   expect glows.any(hot => glows.any(cold => hot.0 > cold.0 + 50))
   expect glows.all(hot => glows.all(cold => hot.0 <= cold.0 + 50 or hot.1 > cold.1))
+}
+
+fn is_shade(char: Char) -> Bool { char is ' ' | '░' | '▒' | '▓' | '█' }
+
+// Reads the whole pit without colors, where cooler ash is blank, hot ash is ░, the stones and a
+// found potato are ▒, and embers are █.
+fn expect_true_shades(game: Supper) {
+  (screen, in_color) = (look(game, has_color: false), look(game))
+  stones = screen.stones()
+  expect stones.all(char => char is '▒' | ' ') and stones.count(char => char == '▒') > 100
+
+  for spot in all_spots {
+    cells = screen.patch(spot)
+    is_hot = game.pit.heat_at(spot) >= 140_000
+    expect cells.has('░') == is_hot
+    expect cells.has('█') == (game.pit.embers_at(spot) > 0) and not cells.has('▓')
+    if spot != game.stick.spot {
+      expect cells.has('▒') == (game.is_probed(spot) and game.places.has(:buried(spot)))
+      if not game.is_probed(spot) { expect cells.has(' ') != is_hot }
+    }
+
+    // The stick and the marks are written just as in color, and a mark is on a clear strip.
+    expect cells.filter(char => not is_shade(char))
+      == in_color.patch(spot).filter(char => char is not ' ' | '▀')
+    if game.is_probed(spot) {
+      expect cells[7..11].all(char => char == ' ' or not is_shade(char))
+    }
+  }
+}
+
+type Chore = rake_to(Spot) | heap_on(Friend) | probe_at(Spot) | idle(u8)
+type Chores = List<Chore> where it.size <= 8
+
+test "without colors, every patch shows its heat and its embers, whatever is on it" (
+  seed: u8,
+  chores: Chores,
+) {
+  set_time_limit(120s)
+  var game = Supper.new(Int(seed))
+  expect_true_shades(game)
+  for chore in chores {
+    match chore {
+      :rake_to(spot) => rake_to(edit game, spot)
+      :heap_on(friend) => {
+        rake_to(edit game, spot_of(game, friend))
+        game.act(:probe)
+      }
+      :probe_at(spot) => probe(edit game, spot)
+      :idle(ticks) => wait(edit game, Int(ticks))
+    }
+
+    expect_true_shades(game)
+  }
+}
+
+test "without colors, a full heap on a potato hides nothing, from first to last" {
+  var game = Supper.new(7)
+  spot = spot_of(game, :bo)
+  for heap in all_spots.filter(at => game.pit.embers_at(at) > 0) {
+    if game.pit.embers_at(spot) > full_heap * 99 / 100 { break }
+    go_to(edit game, heap)
+    rake_to(edit game, spot)
+    game.act(:probe)
+  }
+
+  expect game.pit.embers_at(spot) > full_heap * 99 / 100
+  while not game.is_over {
+    expect_true_shades(game)
+    wait(edit game, 100)
+  }
 }
 
 test "the thermometer fills from the bottom, and reaches each mark at that heat" {

@@ -58,8 +58,11 @@ fn reburied(game: Supper, is_out_of_reach: fn(Spot) -> Bool) -> Supper {
   twin
 }
 
-fn pit_screen(game: Supper) -> Screen {
-  Screen.showing(true, (edit picture) => pit_scene.draw(edit picture, game))
+// The pit, with colors and without.
+fn pit_screens(game: Supper) -> List<Screen> {
+  [true, false].map(has_color => {
+    Screen.showing(has_color, (edit picture) => pit_scene.draw(edit picture, game))
+  })
 }
 
 type Moves = List<Direction> where it.size <= 10
@@ -72,7 +75,7 @@ test "nothing on the screen depends on where the unprobed potatoes are" (seed: u
   spot = spot_of(game, :ada)
   go_to(edit game, spot)
   go_to(edit twin, spot)
-  expect pit_screen(game) == pit_screen(twin)
+  expect pit_screens(game) == pit_screens(twin)
   for action in [Action.switch_rake] + moves.map(direction => Action.move(direction)) {
     game.act(action)
     twin.act(action)
@@ -80,7 +83,7 @@ test "nothing on the screen depends on where the unprobed potatoes are" (seed: u
     wait(edit twin, 20)
   }
 
-  expect pit_screen(game) == pit_screen(twin)
+  expect pit_screens(game) == pit_screens(twin)
 }
 
 test "a probe tells nothing of potatoes beyond the patches around it" (seed: u8, spot: Spot) {
@@ -91,7 +94,7 @@ test "a probe tells nothing of potatoes beyond the patches around it" (seed: u8,
   twin.act(:probe)
   wait(edit game, 20)
   wait(edit twin, 20)
-  expect pit_screen(game) == pit_screen(twin)
+  expect pit_screens(game) == pit_screens(twin)
 }
 
 test "the stick drags embers only while the rake is down" {
