@@ -8,8 +8,6 @@
 - Must it be playable over a slow link? In color the pit sends 400 to 600 KB a second. Time stops
   for a terminal that takes no output, but not for frames that ssh has queued, so a drop can still
   come before its warning is seen. It could flicker less, or ask the terminal to confirm each frame.
-- Should the ash's heat show without colors? Here ash at 180° looks like cold ash, so only the embers
-  and the stick tell. It could have shades of its own, which would make embers harder to see.
 
 ## Rules that must always hold
 1. Each layer of a potato cooks by the heat that reached it, and heat gets there only through the
@@ -51,3 +49,6 @@
 - A new fire takes the next seed. The last screen shows the seed.
 - With fewer than 256 colors, or NO_COLOR, the pictures are drawn in shades. Raw, fluffy and burnt
   flesh never share one.
+- In the pit there, ash at 140° or more is ░ and cooler ash is blank. Embers are █, and the stones
+  and a found potato are ▒. Every patch shows its ash and any embers, whatever is on it, and a mark
+  has a clear strip to itself.

@@ -17,6 +17,11 @@ pub const alarm = 0xff5a48
 // Stand-ins for pixels, from dark to bright, on a terminal that has too few colors.
 const shades = [" ", " ", "░", "░", "▒", "▒", "▓", "█"]
 
+// Grays that come out there as ░, ▒ and █, for a scene that chooses its own shades.
+pub const light_shade = 0x606060
+pub const medium_shade = 0xa0a0a0
+pub const solid_shade = 0xffffff
+
 // Returns `from` at an amount of 0 or less, and `to` at 1 or more.
 pub fn mix(from: Rgb, to: Rgb, amount: F64) -> Rgb {
   share = (amount * 256.0).to_int_clamped(0, 256)

@@ -1,8 +1,9 @@
 // The fire pit from above, with the stick's thermometer and the friends beside it.
 import ./friends { Friend }
-import ./heat { Heat, degrees }
+import ./heat { Heat, degree, degrees }
 import ./picture {
-  Picture, Rgb, alarm, cream, fraction, gold, gradient, mix, muted, night, speckle,
+  Picture, Rgb, alarm, cream, fraction, gold, gradient, light_shade, medium_shade, mix, muted,
+  night, solid_shade, speckle,
 }
 import ./pit { Column, Pit, Row, Spot, all_spots, full_heap }
 import ./supper { Pose, Supper }
@@ -20,6 +21,9 @@ const stick_colors: [Rgb] = [0x6f9fd0, 0x9fc8c0, 0xffe9a0, 0xffb040, 0xff6a30, 0
 const lump_color = 0x9fd8ff
 pub const jacket = 0xa9743f
 
+// Without colors, ash is shaded from this heat up, and blank below it.
+const hot_ash = 140 * degree
+
 // The fire's gauge is full at about the most embers that a supper starts with.
 const full_fire = 8 * full_heap
 const fire_gauge_cells = 24
@@ -30,11 +34,18 @@ table corners(pose: Pose) -> (Str, Str) {
   :raking  => ("╔╦╦╦╦╗", "╚╩╩╩╩╝")
 }
 
-pub fn draw(edit picture: Picture, game: Supper) {
+pub fn draw(edit picture: Picture, game: Supper, has_color: Bool) {
   draw_heading(edit picture, game.pit)
-  draw_stones(edit picture)
-  picture.fill(pit_left, pit_top, pit_size, (x, y) => ash_color(game.pit, x, y))
-  for spot in all_spots { draw_patch(edit picture, game, spot) }
+  draw_stones(edit picture, has_color)
+  for spot in all_spots {
+    if has_color {
+      color_patch(edit picture, game, spot)
+    } else {
+      shade_patch(edit picture, game, spot)
+    }
+
+    if game.is_probed(spot) { draw_mark(edit picture, game, spot) }
+  }
 
   (left, top) = corner_of(game.stick.spot)
   (above, below) = corners(game.stick.pose)
@@ -68,20 +79,26 @@ fn corner_of(spot: Spot) -> (Int, Int) {
   (pit_left + spot.column * patch_size, pit_top + spot.row * patch_size)
 }
 
-fn draw_stones(edit picture: Picture) {
+fn draw_stones(edit picture: Picture, has_color: Bool) {
   (width, height) = pit_size
   for x in 0..width by 6 {
-    for y in [-3, height - 1] { draw_stone(edit picture, pit_left + x, pit_top + y, (6, 4)) }
+    for y in [-3, height - 1] {
+      draw_stone(edit picture, pit_left + x, pit_top + y, (6, 4), has_color)
+    }
   }
 
   for y in 0..height by 5 {
-    for x in [-3, width - 2] { draw_stone(edit picture, pit_left + x, pit_top + y, (5, 5)) }
+    for x in [-3, width - 2] {
+      draw_stone(edit picture, pit_left + x, pit_top + y, (5, 5), has_color)
+    }
   }
 }
 
-fn draw_stone(edit picture: Picture, left: Int, top: Int, size: (Int, Int)) {
+fn draw_stone(edit picture: Picture, left: Int, top: Int, size: (Int, Int), has_color: Bool) {
   stone = mix(0x585a68, 0x868290, speckle(left, top))
-  picture.oval(left, top, size, (_, y, out) => mix(stone, night, 0.4 * out * out + 0.06 * F64(y)))
+  picture.oval(left, top, size, (_, y, out) => {
+    if has_color { mix(stone, night, 0.4 * out * out + 0.06 * F64(y)) } else { medium_shade }
+  })
 }
 
 // Averages the heat over a patch's width around the pixel, so that the glow has no seams.
@@ -98,31 +115,67 @@ fn ash_color(fire: Pit, x: Int, y: Int) -> Rgb {
   mix(gradient(ash_colors, fraction(total / 36, 320)), night, 0.22 * speckle(x, y))
 }
 
-fn draw_patch(edit picture: Picture, game: Supper, spot: Spot) {
-  (left, top) = corner_of(spot)
-  is_probed = game.is_probed(spot)
-  is_found = is_probed and game.owner_at(:buried(spot)) is not none
+fn has_found_potato(game: Supper, spot: Spot) -> Bool {
+  game.is_probed(spot) and game.owner_at(:buried(spot)) is not none
+}
 
-  // A heap grows outward from the middle of its patch, and any embers at all light a pixel.
-  heap = fraction(game.pit.embers_at(spot), full_heap)
+// Whether this pixel of a patch is an ember. A heap grows outward from the middle of its patch, and
+// any embers at all light a pixel.
+fn is_ember(fire: Pit, spot: Spot, x: Int, y: Int) -> Bool {
+  (left, top) = corner_of(spot)
+  from_middle = fraction((2 * x - 5).abs() + (2 * y - 5).abs(), 10)
+  rank = if (x, y) == (2, 1) { 0.0 } else { speckle(left + x, top + y, 2) + 0.3 * from_middle }
+  rank < fraction(fire.embers_at(spot), full_heap)
+}
+
+fn color_patch(edit picture: Picture, game: Supper, spot: Spot) {
+  (left, top) = corner_of(spot)
+  picture.fill(left, top, (patch_size, patch_size), (x, y) => {
+    ash_color(game.pit, left - pit_left + x, top - pit_top + y)
+  })
+
+  is_found = has_found_potato(game, spot)
   if is_found {
     picture.oval(left, top, (6, 6), (_, _, out) => mix(jacket, night, 0.45 * out))
   }
 
   for y in 0..patch_size {
     for x in 0..patch_size {
-      from_middle = fraction((2 * x - 5).abs() + (2 * y - 5).abs(), 10)
-      rank = if (x, y) == (2, 1) { 0.0 } else { speckle(left + x, top + y, 2) + 0.3 * from_middle }
-      is_under_text = is_probed and y / 2 == 1 and (is_found or 2 <= x <= 3)
-      if rank < heap and not is_under_text {
+      is_under_text = game.is_probed(spot) and y / 2 == 1 and (is_found or 2 <= x <= 3)
+      if is_ember(game.pit, spot, x, y) and not is_under_text {
         picture.paint(left + x, top + y, ember_color(left + x, top + y, game.ticks))
       }
     }
   }
+}
 
-  if not is_probed { return }
+// Draws a patch for a terminal without colors.
+fn shade_patch(edit picture: Picture, game: Supper, spot: Spot) {
+  (left, top) = corner_of(spot)
+  ash = ash_shade(game.pit.heat_at(spot))
+  picture.fill(left, top, (patch_size, patch_size), (x, y) => {
+    if has_found_potato(game, spot) and 1 <= x <= 4 { return medium_shade }
+    if is_ember(game.pit, spot, x, y) { solid_shade } else { ash }
+  })
+
+  // Neither the stick nor a mark covers the two ends of the middle row. So one always shows the
+  // ash, and the other any embers. A mark gets a clear strip between them.
+  picture.fill(left, top + 2, (1, 2), (_, _) => ash)
+  if game.pit.embers_at(spot) > 0 {
+    picture.fill(left + 5, top + 2, (1, 2), (_, _) => solid_shade)
+  }
+
+  if game.is_probed(spot) { picture.fill(left + 1, top + 2, (4, 2), (_, _) => night) }
+}
+
+fn ash_shade(heat: Heat) -> Rgb {
+  if heat >= hot_ash { light_shade } else { night }
+}
+
+fn draw_mark(edit picture: Picture, game: Supper, spot: Spot) {
+  (left, top) = corner_of(spot)
   lumps = game.lumps_around(spot)
-  (text, color) = if is_found {
+  (text, color) = if has_found_potato(game, spot) {
     (if game.reading_at(spot) is some(last) { "{degrees(last)}°" } else { "?" }, 0xffffff)
   } else if lumps > 0 {
     ("{lumps}", lump_color)

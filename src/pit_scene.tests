@@ -3,7 +3,7 @@ import ./screens { Screen, channels }
 import ./supper { Action }
 
 fn look(game: Supper, has_color: Bool = true) -> Screen {
-  Screen.showing(has_color, (edit picture) => draw(edit picture, game))
+  Screen.showing(has_color, (edit picture) => draw(edit picture, game, has_color))
 }
 
 // What's written in the middle of a patch.
@@ -273,6 +273,8 @@ fn expect_true_shades(game: Supper) {
   }
 }
 
+expect ash_shade(139_999) != ash_shade(140_000)
+
 type Chore = rake_to(Spot) | heap_on(Friend) | probe_at(Spot) | idle(u8)
 type Chores = List<Chore> where it.size <= 8
 
@@ -296,6 +298,14 @@ test "without colors, every patch shows its heat and its embers, whatever is on 
 
     expect_true_shades(game)
   }
+}
+
+test "without colors, a found potato shows through the embers that are raked onto it" {
+  var game = Supper.new(0)
+  rake_to(edit game, spot_of(game, :cleo))
+  game.act(:probe)
+  probe(edit game, Spot { column: 0, row: 0 })
+  expect_true_shades(game)
 }
 
 test "without colors, a full heap on a potato hides nothing, from first to last" {

@@ -61,7 +61,7 @@ fn reburied(game: Supper, is_out_of_reach: fn(Spot) -> Bool) -> Supper {
 // The pit, with colors and without.
 fn pit_screens(game: Supper) -> List<Screen> {
   [true, false].map(has_color => {
-    Screen.showing(has_color, (edit picture) => pit_scene.draw(edit picture, game))
+    Screen.showing(has_color, (edit picture) => pit_scene.draw(edit picture, game, has_color))
   })
 }
 

@@ -81,7 +81,7 @@ fn scene(app: App) -> Picture {
 
     picture.write_keys(23, [("p", "pause"), ("q", "quit")])
   } else {
-    pit_scene.draw(edit picture, app.game)
+    pit_scene.draw(edit picture, app.game, app.has_color)
     picture.write_keys(23, [("c", "call supper now"), ("p", "pause and help"), ("q", "quit")])
   }
 
