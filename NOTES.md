@@ -1,13 +1,7 @@
 # Notes
 
 ## Open questions
-- What becomes of a dropped potato? Here it stays in the dirt, scores nothing, and is still cut open
-  and counted.
-- Must even a lukewarm potato be tossed? Here it must: hot ash clings to every potato, so no palm
-  lasts the whole walk.
-- Must it be playable over a slow link? In color the pit sends 400 to 600 KB a second. Time stops
-  for a terminal that takes no output, but not for frames that ssh has queued, so a drop can still
-  come before its warning is seen. It could flicker less, or ask the terminal to confirm each frame.
+None.
 
 ## Rules that must always hold
 1. Each layer of a potato cooks by the heat that reached it, and heat gets there only through the
@@ -27,6 +21,8 @@
 - A potato belongs to one friend and goes to that friend's plate. Ada's is the nearest, and Esme's
   the farthest.
 - The hotter a potato's skin, the faster it heats the palm.
+- Even a cold potato must be tossed: hot ash clings to every one, so no palm lasts the whole walk.
+- A dropped potato stays in the dirt, scores nothing, and is cut open and counted.
 - A bigger potato takes longer to heat through.
 - A lifted potato goes on cooking from its own heat as it cools. However supper ends, each one on a
   plate or in the dirt first rests in the night air, until no layer is hot enough to cook. That can
@@ -52,3 +48,4 @@
 - In the pit there, ash at 140° or more is ░ and cooler ash is blank. Embers are █, and the stones
   and a found potato are ▒. Every patch shows its ash and any embers, whatever is on it, and a mark
   has a clear strip to itself.
+- The game needn't be playable in color over a slow link.

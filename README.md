@@ -9,7 +9,9 @@ scores a point, out of 25.
     tmp/main             # a new fire
     tmp/main --seed 7    # the same fire every time
 
-It needs a terminal of 80 by 24, and looks best with 256 colors or more.
+It needs a terminal of 80 by 24, and looks best with 256 colors or more. In color it needs a fast
+link: the pit sends up to about 600 KB a second, and a link that queues frames can show a full gauge
+late. With NO_COLOR it sends far less.
 
 | At the fire | |
 |-|-|
