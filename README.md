@@ -1,9 +1,9 @@
 # Hot Potato Supper
 
 Five friends each buried a potato in the campfire, and nobody remembers where. Find the potatoes,
-cook them and juggle them to their plates before the fire dies, in about four minutes. A lifted potato
-goes on cooking until it has cooled. Then they're all cut open, and each fluffy layer on a plate
-scores a point, out of 25.
+cook them and juggle them to their plates before the fire dies, in about four minutes. Then they're
+all cut open, and each fluffy layer on a plate scores a point, out of 25. A lifted potato goes on
+cooking as it cools, and always finishes before it's cut.
 
     stet build
     tmp/main             # a new fire
@@ -67,10 +67,10 @@ as given the numbers that tune the game, such as how much cooking counts as fluf
   that holds frames back, as ssh can, may still show them too late.
 - **The last screen.** The names, the rings from skin to heart, the words and the score match the
   supper. Raw, fluffy and burnt look different, with or without color.
-- **The pit's screen.** It shows the readings, lumps, embers and heat. Without colors, ash at 140° or
-  more, cooler ash, embers and stones all look different. It gives away nothing about a potato until
-  the player probes on or beside it. The marks and the remark give a heart's heat only if it was
-  read within 2°.
+- **The pit's screen.** It shows the readings, lumps, embers and heat. Without colors, ash at 140°
+  or more, cooler ash, embers and stones all look different. It gives away nothing about a potato
+  until the player probes on or beside it. The marks and the remark give a heart's heat only if it
+  was read within 2°.
 - **That moving, raking and blowing take effect,** and the numbers of lumps.
 - **The keys, the clock and the seed,** and that time stops when it should.
 - **The tuning.** How fast heat spreads and potatoes cook, how far each plate is, that a person's

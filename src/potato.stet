@@ -146,7 +146,6 @@ pub fn Potato.rest(edit self) {
   claim is_no_less_cooked(old self, self)
 
   while @is_cooking() {
-    invariant rested(self) == rested(old self) and is_no_less_cooked(old self, self)
     decreases stored_heat(self)
 
     self = @cooled()

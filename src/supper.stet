@@ -154,8 +154,10 @@ pub fn Supper.new(seed: Int) -> Supper {
   var rng = random.new(seed)
   spots = rng.sample(all_spots, friend_count)
 
-  // A sample never takes an item twice, and no spot is listed twice.
+  // No spot is listed twice.
   prove every k in 0..patch_count { all_spots[k].index() == k }
+
+  // And a sample never takes an item twice.
   prove every j in 0..friend_count {
     every i in 0..j { spots[i] != spots[j] }
   }
