@@ -16,6 +16,10 @@ None.
 9. Any heat that the pit or a remark gives for a potato's heart was read with the stick within 2° of
    that heart.
 10. Once a potato is on a plate or in the dirt, how it cuts open doesn't depend on when supper ends.
+11. A picky score is exactly the sum of the five friends' points. Each comes only from that friend's
+    order, their own rested potato, its place, and its heat when supper ended.
+12. With the same seed and the same play, the fire, the potatoes and the hands behave the same in
+    both kinds of supper.
 
 ## Other rules
 - A potato belongs to one friend and goes to that friend's plate. Ada's is the nearest, and Esme's
@@ -39,13 +43,33 @@ None.
 - A patch holds only so many embers, and the rake leaves behind what doesn't fit. One big heap
   outlasts several thin ones.
 - A catch never misses. With a full gauge the player stops walking, and has 0.45 s to toss.
+- A toss is hasty if it comes fewer than five steps after the lift or the last toss. From the third
+  hasty toss in a row, the walk advises holding on longer, until five steps pass without a toss or
+  the walk ends. A key that's pressed while the potato is in the air isn't a toss.
 - After blowing, the player needs 1.5 s to breathe in.
 - Time stops during the help, on a terminal that's too small or isn't taking output, and from the
   first lift of a sitting until the first toss.
-- A new fire takes the next seed. The last screen shows the seed.
+- After the count, n takes the next seed and keeps the kind of supper, and k keeps the seed and
+  takes the other kind. Either fire starts at once, without the help. Elsewhere k does nothing.
+- The last screen shows the seed, with "picky" beside it for a picky supper.
 - With fewer than 256 colors, or NO_COLOR, the pictures are drawn in shades. Raw, fluffy and burnt
   flesh never share one.
 - In the pit there, ash at 140° or more is ░ and cooler ash is blank. Embers are █, and the stones
   and a found potato are ▒. Every patch shows its ash and any embers, whatever is on it, and a mark
   has a clear strip to itself.
 - The game needn't be playable in color over a slow link.
+
+In picky suppers alone:
+- With seed 0, Ada to Esme order fluffy, crispy, fluffy, charred, crispy. With each next seed,
+  everyone takes the following friend's order, and Esme takes Ada's. Seeds five apart have the same
+  orders, negative ones too.
+- The list of friends shows the order in place of "hungry", and "hot" or "not hot" in place of
+  "served", with no number. A plate can turn hot as well as cool. The walk shows the order too.
+- However brief, a probe in a potato names its owner and order, and leaves the owner's initial on
+  it, which the stick may hide. The remark counts the burnt layers only while the probe counts.
+- What scores is whether a plate is hot at the moment when supper ends, however it ends, before any
+  resting. The last screen gives that, and each friend's order and points.
+- The verdict is the one that half the score, rounded down, gets at an ordinary supper.
+- A plate's comment is the first that fits: "Heavenly!" for 10 points, "Bit cold." if all five
+  layers are as ordered, "Crunchy..." if any is raw, "Too burnt!" if one that should be fluffy is
+  burnt, and else "Too pale!".
