@@ -20,6 +20,10 @@ pub const breath_ticks = 30
 // How long a hand hangs on with its gauge full, so that the player sees it and can still toss.
 pub const wince_ticks = 8
 
+// A toss is hasty if it comes fewer than this many steps after the lift or the last toss.
+const patient_steps = 5
+const hasty_tosses_for_advice = 3
+
 // No plate is so near that one palm could last all the way.
 pub type Distance = Int where 60 <= it <= 100
 type Palm = Int where 0 <= it <= full_palm
@@ -39,9 +43,18 @@ pub data Walk {
   ticks_to_land: Size = 0,
   ticks_wincing: Size = 0,
   has_tossed: Bool = false,
+  steps_at_last_toss: Size = 0,
+  // How many of the latest tosses in a row were hasty.
+  hasty_tosses: Size = 0,
 }
 
 pub fn Walk.is_held(self) -> Bool { @ticks_to_land == 0 }
+fn Walk.is_too_soon_to_toss(self) -> Bool { @steps - @steps_at_last_toss < patient_steps }
+
+// Whether the player keeps tossing so soon that they walk on the spot.
+pub fn Walk.needs_advice(self) -> Bool {
+  @hasty_tosses >= hasty_tosses_for_advice and @is_too_soon_to_toss()
+}
 
 pub type Hands {
   palms: [Palm; 2] = [0; 2],
@@ -115,6 +128,8 @@ pub fn Hands.toss(edit self) {
     ticks_to_land: flight_ticks,
     ticks_wincing: 0,
     has_tossed: true,
+    steps_at_last_toss: walk.steps,
+    hasty_tosses: if walk.is_too_soon_to_toss() { walk.hasty_tosses + 1 } else { 0 },
   }
 }
 

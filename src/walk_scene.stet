@@ -56,6 +56,10 @@ pub fn draw(edit picture: Picture, game: Supper, walk: Walk) {
   }
 
   draw_potato(edit picture, walk, degrees(game.potato_of(friend).layers[skin].heat), game.ticks)
+  if walk.needs_advice() {
+    picture.center(40, 21, "Hold on longer, and blow on the free hand.", gold)
+  }
+
   blow = if game.hands.ticks_to_breath > 0 { "(breathing in)" } else { "blow on the free hand" }
   picture.write_keys(22, [("Space, Left, Right", "toss"), ("Up", blow)])
 }

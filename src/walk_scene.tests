@@ -64,3 +64,74 @@ test "the walker gets to the owner's plate just as the walk ends" {
   expect gap_after[0] > 30 and gap_after[1] == 1
   expect look(game).text(0).ends_with("{friend.title}'s potato")
 }
+
+fn shows_advice(game: Supper, has_color: Bool = true) -> Bool {
+  screen = look(game, has_color)
+  expect screen.gauges().map(gauge => (gauge.right - gauge.left, gauge.lit))
+    == Side.all.map(side => (20, game.hands.gauge(side)))
+  screen.text(21) == "Hold on longer, and blow on the free hand."
+}
+
+test "advice comes with the third hasty toss, and goes with the fifth step" {
+  has_color = each(true, false)
+  var game = Supper.new(7)
+  game.act(:move(:down))
+  game.act(:dig)
+  for toss in 1..=3 {
+    expect not shows_advice(game, has_color)
+    for _ in 0..flight_ticks {
+      game.act(:toss)  // Only the first of these is a toss, since the potato is then in the air.
+      expect shows_advice(game, has_color) == (toss == 3)
+      game.tick()
+    }
+  }
+
+  for steps in 0..=5 {
+    expect game.hands.walk?.steps == steps and shows_advice(game, has_color) == (steps < 5)
+    game.tick()
+  }
+}
+
+type Steps = Int where 0 <= it <= 6
+type Holds = List<Steps> where it.size <= 8
+
+// Takes each of these numbers of steps, and tosses after each.
+fn expect_true_advice(holds: [Steps]) {
+  var game = carrying(:esme, 0, 0), is_due = false
+  for at, steps in holds {
+    for step in 1..=steps {
+      game.tick()
+      expect shows_advice(game) == (is_due and step < 5)
+    }
+
+    game.act(:toss)
+    is_due = at >= 2 and holds[at - 2..at + 1].all(held => held < 5)
+    expect shows_advice(game) == is_due
+    wait(edit game, flight_ticks)
+  }
+}
+
+test "four steps are hasty, and five start the count again" {
+  expect_true_advice([4, 4, 4, 4, 5, 0, 0, 0])
+  expect_true_advice([5, 0, 0, 5, 0, 0, 0])
+}
+
+test "in any rhythm, there's advice just after three hasty tosses in a row" (holds: Holds) {
+  set_time_limit(120s)
+  expect_true_advice(holds)
+}
+
+test "hasty tosses aren't carried over to the next walk" {
+  var game = carrying(:esme, 0, 0)
+  for _ in 0..3 {
+    game.act(:toss)
+    wait(edit game, flight_ticks)
+  }
+
+  expect shows_advice(game)
+  wait(edit game, 100)
+  dig_up(edit game, :ada)
+  expect not shows_advice(game)
+  game.act(:toss)
+  expect not shows_advice(game)
+}
