@@ -1,4 +1,5 @@
 // The state of the whole program, around the supper that's being played.
+import ./orders { Orders }
 import ./supper { Action, Supper }
 import ./table_scene { ticks_to_cut_all }
 
@@ -6,13 +7,19 @@ pub data App {
   seed: Int,
   game: Supper,
   has_color: Bool,
+  // The game isn't told this, so that it plays the same in both kinds of supper.
+  is_picky: Bool,
   is_paused: Bool = true,
   has_ever_tossed: Bool = false,
   ticks_since_supper: Int = 0,
 }
 
-pub fn App.new(seed: Int, has_color: Bool) -> App {
-  App { seed, game: Supper.new(seed), has_color }
+pub fn App.new(seed: Int, has_color: Bool, is_picky: Bool = false) -> App {
+  App { seed, game: Supper.new(seed), has_color, is_picky }
+}
+
+pub fn App.orders(self) -> Orders? {
+  if @is_picky { Orders.new(@seed) } else { none }
 }
 
 pub fn App.act(edit self, action: Action) {

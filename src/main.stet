@@ -10,7 +10,8 @@ import ./view
 
 // Rake buried potatoes from a dying fire, and juggle them to hungry friends.
 data Options {
-  seed: Int?,  // play the same fire again
+  seed: Int?,   // play the same fire again
+  picky: Bool,  // serve friends who want their potatoes cooked to order, and hot
 }
 
 Options is cli.Cli { seed as "--seed N" }
@@ -38,7 +39,7 @@ fn run_on_screen(edit app: App) -> ui.Ending {
 fn main() -> u8 {
   options = cli.read<Options>("supper") catch e { return cli.report(e) }
   has_color = terminal.palette(:output) is :ansi256 | :true_color
-  var app = App.new(options.seed else Random.below(1_000_000), has_color)
+  var app = App.new(options.seed else Random.below(1_000_000), has_color, options.picky)
   ending = run_on_screen(edit app) catch e {
     return io.report(1, "supper: can't use the terminal: {e}")
   }

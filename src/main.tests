@@ -76,12 +76,9 @@ test "pictures are in shades just if the terminal has too few colors, or NO_COLO
   expect Stdout.out.contains("░") == has_shades and Stdout.out.contains("▀") != has_shades
 }
 
-test "without colors, hot ash, cooler ash, embers and stones all look different" {
+// Runs the program, leaves the help, and returns the first frame of the pit.
+fn first_look_at_pit() -> Screen {
   run_as_written()
-  Env.arguments = ["--seed", "7"]
-  (term, no_color) = each(("xterm-256color", true), ("xterm", false))
-  Env.vars["TERM"] = term
-  if no_color { Env.vars["NO_COLOR"] = "1" }
   Stdin.after(100ms, " ")
   Stdin.after(600ms, "q")
   expect main() == 0
@@ -92,8 +89,32 @@ test "without colors, hot ash, cooler ash, embers and stones all look different"
     if pane.frame(0).text().contains("Still buried") { break }
   }
 
+  Screen.of(pane.frame(0))
+}
+
+test "--picky lists the seed's orders in place of hungry" {
+  (seed, listed) = each(
+    ("7", "fluffy, charred, crispy, fluffy, crispy"),
+    ("-1", "crispy, fluffy, crispy, fluffy, charred"),
+  )
+
+  Env.arguments = ["--picky", "--seed", seed]
+  expect first_look_at_pit().friends() == listed
+}
+
+test "--picky needs no seed" {
+  Env.arguments = ["--picky"]
+  expect first_look_at_pit().friends().count("charred") == 1
+}
+
+test "without colors, hot ash, cooler ash, embers and stones all look different" {
+  Env.arguments = ["--seed", "7"]
+  (term, no_color) = each(("xterm-256color", true), ("xterm", false))
+  Env.vars["TERM"] = term
+  if no_color { Env.vars["NO_COLOR"] = "1" }
+
   // The stick starts in column 4. Column 5 is at about 150°, and column 2 at about 87°.
-  screen = Screen.of(pane.frame(0))
+  screen = first_look_at_pit()
   hot = Set.of(screen.patch(Spot { column: 5, row: 2 }))
   cool = Set.of(screen.patch(Spot { column: 2, row: 2 }))
   stones = Set.of(screen.stones())

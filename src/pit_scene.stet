@@ -1,6 +1,7 @@
 // The fire pit from above, with the stick's thermometer and the friends beside it.
 import ./friends { Friend }
 import ./heat { Heat, degree, degrees }
+import ./orders { Orders }
 import ./picture {
   Picture, Rgb, alarm, cream, fraction, gold, gradient, light_shade, medium_shade, mix, muted,
   night, solid_shade, speckle,
@@ -34,7 +35,7 @@ table corners(pose: Pose) -> (Str, Str) {
   :raking  => ("╔╦╦╦╦╗", "╚╩╩╩╩╝")
 }
 
-pub fn draw(edit picture: Picture, game: Supper, has_color: Bool) {
+pub fn draw(edit picture: Picture, game: Supper, has_color: Bool, picky: Orders? = none) {
   draw_heading(edit picture, game.pit)
   draw_stones(edit picture, has_color)
   for spot in all_spots {
@@ -53,7 +54,7 @@ pub fn draw(edit picture: Picture, game: Supper, has_color: Bool) {
   picture.write(left, top / 2 + 2, below, 0xffffff)
 
   draw_thermometer(edit picture, game.stick.heat)
-  draw_friends(edit picture, game)
+  draw_friends(edit picture, game, picky)
   picture.write(2, 20, remark(game), if game.news is :fumbled(_) { alarm } else { cream })
   rake = if game.stick.pose is :raking { "lift the rake" } else { "rake" }
   picture.write_keys(22, [("Arrows", "move"), ("Space", "probe"), ("r", rake), ("Enter", "dig")])
@@ -202,9 +203,10 @@ fn draw_thermometer(edit picture: Picture, reading: Heat) {
 
 fn heat_color(mark: Int) -> Rgb { gradient(stick_colors, fraction(mark, 220)) }
 
-fn draw_friends(edit picture: Picture, game: Supper) {
+fn draw_friends(edit picture: Picture, game: Supper, picky: Orders?) {
   for at, friend in Friend.all {
     (mood, color) = match game.place_of(friend) {
+      :buried(_) | :in_hand if picky is some(orders) => (orders.order_of(friend).name, cream)
       :buried(_) | :in_hand => ("hungry", muted)
       :on_plate => ("served", gold)
       :in_dirt => ("dropped", alarm)

@@ -56,6 +56,9 @@ pub fn Screen.patch(self, spot: Spot) -> List<Char> {
   List.filled_by(18, i => @char(4 + 6 * spot.column + i % 6, 3 + 3 * spot.row + i / 6))
 }
 
+// What the pit's list of friends says of each, from Ada to Esme.
+pub fn Screen.friends(self) -> Text { List.filled_by(5, at => @text(14 + at, 69, 11)).join(", ") }
+
 // The cells just outside the pit, on all four sides.
 pub fn Screen.stones(self) -> List<Char> {
   [2, 18].flat_map(row => List.filled_by(54, i => @char(4 + i, row)))

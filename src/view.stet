@@ -73,7 +73,7 @@ fn scene(app: App) -> Picture {
     if app.has_counted() { picture.write_keys(23, [("n", "new fire"), ("q", "quit")]) }
     picture.center(66, 23, "seed {app.seed}", muted)
   } else if app.game.hands.walk is some(walk) {
-    walk_scene.draw(edit picture, app.game, walk)
+    walk_scene.draw(edit picture, app.game, walk, app.orders())
     if app.awaits_first_toss() {
       picture.center(40, 9, "Toss with Space before a gauge fills, and blow with Up.")
       picture.center(40, 10, "This once, time waits for your first toss.", gold)
@@ -81,7 +81,7 @@ fn scene(app: App) -> Picture {
 
     picture.write_keys(23, [("p", "pause"), ("q", "quit")])
   } else {
-    pit_scene.draw(edit picture, app.game, app.has_color)
+    pit_scene.draw(edit picture, app.game, app.has_color, app.orders())
     picture.write_keys(23, [("c", "call supper now"), ("p", "pause and help"), ("q", "quit")])
   }
 

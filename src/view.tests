@@ -310,3 +310,23 @@ test "any keys can be pressed on a screen of any size" (size: (u8, u8), choices:
   _ = player.press("q")
   expect player.session.has_quit()
 }
+
+// One who is past the help of a picky supper.
+fn Player.picky(seed: Int, has_color: Bool = true) -> Player {
+  var player = Player.beginner()
+  player.app = App.new(seed, has_color, is_picky: true)
+  _ = player.press(" ")
+  player
+}
+
+fn Player.screen(edit self) -> Screen { Screen.of(@frame()) }
+
+test "the walk shows the order under the owner's name, at a picky supper alone" {
+  (friend, order) = each((Friend.ada, "fluffy"), (:bo, "charred"), (:esme, "crispy"))
+  var player = Player.picky(7, each(true, false))
+  dig_up(edit player.app.game, friend)
+  expect player.screen().text(0, 63, 17) == "{friend.title}'s potato"
+  expect player.screen().text(1, 63, 17) == "ordered {order}"
+  player.app.is_picky = false
+  expect player.screen().text(1) == ""
+}

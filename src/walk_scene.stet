@@ -2,6 +2,7 @@
 import ./friends { Friend }
 import ./hands { Hands, Side, Walk, breath_ticks, flight_ticks, gauge_cells }
 import ./heat { degrees }
+import ./orders { Orders }
 import ./picture {
   Picture, Rgb, alarm, cream, fraction, gold, gradient, mix, muted, night, speckle,
 }
@@ -45,10 +46,14 @@ table middle_of(side: Side) -> Int {
   :right => 58
 }
 
-pub fn draw(edit picture: Picture, game: Supper, walk: Walk) {
+pub fn draw(edit picture: Picture, game: Supper, walk: Walk, picky: Orders? = none) {
   friend = game.owner_at(:in_hand) else panic("there's a potato in hand during a walk")
   draw_heading(edit picture, game.pit)
   picture.write(63, 0, "{friend.title}'s potato", friend.shirt)
+  if picky is some(orders) {
+    picture.write(63, 1, "ordered {orders.order_of(friend)}", friend.shirt)
+  }
+
   draw_path(edit picture, game, walk, friend)
   for side in Side.all {
     draw_hand(edit picture, game.hands, walk, side)

@@ -1,0 +1,33 @@
+// How picky friends want their potatoes cooked. At an ordinary supper there are no orders.
+must only panic explicitly
+
+import ./friends { Friend, friend_count }
+
+pub type Order = fluffy | crispy | charred
+
+// What Ada to Esme order with seed 0.
+const first_orders: [Order; friend_count] = [:fluffy, :crispy, :fluffy, :charred, :crispy]
+
+// How many places the first orders have been passed along.
+type Shift = Int where 0 <= it < friend_count
+pub type Orders { shift: Shift }
+
+pub fn Orders.new(seed: Int) -> Orders { Orders { shift: seed.floor_mod(friend_count) } }
+
+pub fn Orders.order_of(self, friend: Friend) -> Order {
+  first_orders[(Int(friend) + @shift) % friend_count]
+}
+
+pub proof fn orders_pass_along(seed: Int, next: Int) {
+  require next == seed + 1
+  claim Orders.new(next).order_of(:ada) == Orders.new(seed).order_of(:bo)
+  claim Orders.new(next).order_of(:bo) == Orders.new(seed).order_of(:cleo)
+  claim Orders.new(next).order_of(:cleo) == Orders.new(seed).order_of(:dev)
+  claim Orders.new(next).order_of(:dev) == Orders.new(seed).order_of(:esme)
+  claim Orders.new(next).order_of(:esme) == Orders.new(seed).order_of(:ada)
+}
+
+pub proof fn orders_repeat(seed: Int, later: Int) {
+  require later == seed + 5
+  claim Orders.new(later) == Orders.new(seed)
+}
