@@ -45,7 +45,10 @@ pub fn draw(edit picture: Picture, game: Supper, has_color: Bool, picky: Orders?
       shade_patch(edit picture, game, spot)
     }
 
-    if game.is_probed(spot) { draw_mark(edit picture, game, spot) }
+    if game.is_probed(spot) {
+      draw_mark(edit picture, game, spot)
+      if picky is not none { draw_initial(edit picture, game, spot) }
+    }
   }
 
   (left, top) = corner_of(game.stick.spot)
@@ -56,6 +59,7 @@ pub fn draw(edit picture: Picture, game: Supper, has_color: Bool, picky: Orders?
   draw_thermometer(edit picture, game.stick.heat)
   draw_friends(edit picture, game, picky)
   picture.write(2, 20, remark(game), if game.news is :fumbled(_) { alarm } else { cream })
+  if picky is some(orders) { picture.write(2, 21, picky_remark(game, orders)) }
   rake = if game.stick.pose is :raking { "lift the rake" } else { "rake" }
   picture.write_keys(22, [("Arrows", "move"), ("Space", "probe"), ("r", rake), ("Enter", "dig")])
 }
@@ -187,6 +191,14 @@ fn draw_mark(edit picture: Picture, game: Supper, spot: Spot) {
   picture.center(left + 3, top / 2 + 1, text, color)
 }
 
+// It's above the mark, and beside the pixel that any embers light.
+fn draw_initial(edit picture: Picture, game: Supper, spot: Spot) {
+  owner = game.owner_at(:buried(spot)) else return
+  (left, top) = corner_of(spot)
+  picture.fill(left + 3, top, (1, 2), (_, _) => mix(jacket, night, 0.3))
+  picture.write(left + 3, top / 2, owner.title.first_bytes(1), 0xffffff)
+}
+
 // Each pixel of the stick is ten degrees.
 fn draw_thermometer(edit picture: Picture, reading: Heat) {
   picture.write(panel_left, 0, "Stick", muted)
@@ -245,4 +257,15 @@ fn probe_remark(game: Supper) -> Text {
     0 => "Just ash, here and in the patches all around."
     lumps => "Just ash, but you feel {lumps.with_noun("lump", "lumps")} in the patches all around."
   }
+}
+
+// The second line of the remark, which is only for a probe in a potato.
+fn picky_remark(game: Supper, orders: Orders) -> Text {
+  if game.stick.pose is not :probing { return "" }
+  friend = game.owner_at(:buried(game.stick.spot)) else return ""
+  whose = "It's {friend.title}'s, ordered {orders.order_of(friend)}."
+  if game.live_reading() is none { return whose }
+
+  burnt = game.potato_of(friend).count(:burnt)
+  "{whose} It has {burnt.with_noun("burnt layer", "burnt layers")} right now."
 }

@@ -2,8 +2,8 @@ import ./players { dig_up, go_to, juggle, spot_of, step_toward, wait }
 import ./screens { Screen, channels }
 import ./supper { Action }
 
-fn look(game: Supper, has_color: Bool = true) -> Screen {
-  Screen.showing(has_color, (edit picture) => draw(edit picture, game, has_color))
+fn look(game: Supper, has_color: Bool = true, picky: Orders? = none) -> Screen {
+  Screen.showing(has_color, (edit picture) => draw(edit picture, game, has_color, picky))
 }
 
 // What's written in the middle of a patch.
@@ -250,7 +250,12 @@ fn is_shade(char: Char) -> Bool { char is ' ' | '░' | '▒' | '▓' | '█' }
 // Reads the whole pit without colors, where cooler ash is blank, hot ash is ░, the stones and a
 // found potato are ▒, and embers are █.
 fn expect_true_shades(game: Supper) {
-  (screen, in_color) = (look(game, has_color: false), look(game))
+  expect_true_shades_with(game, none)
+  expect_true_shades_with(game, Orders.new(7))
+}
+
+fn expect_true_shades_with(game: Supper, picky: Orders?) {
+  (screen, in_color) = (look(game, false, picky), look(game, true, picky))
   stones = screen.stones()
   expect stones.all(char => char is '▒' | ' ') and stones.count(char => char == '▒') > 100
 
@@ -357,4 +362,68 @@ test "the list of friends says who has been served" {
   expect List.filled_by(5, at => screen.text(14 + at, 63, 17))
     == ["Ada   hungry", "Bo    served", "Cleo  hungry", "Dev   dropped", "Esme  hungry"]
   expect screen.text(20) == "Ow! Dev's potato rolls away into the dirt."
+}
+
+fn picky_look(game: Supper, has_color: Bool = true) -> Screen {
+  look(game, has_color, Orders.new(7))
+}
+
+// The letters on a patch.
+fn initials(screen: Screen, spot: Spot) -> List<Char> {
+  screen.patch(spot).filter(char => char is 'A'..='Z')
+}
+
+test "however brief, a probe names the owner and the order, and leaves an initial" {
+  has_color = each(true, false)
+  var game = Supper.new(7)
+  probe_with_hot_stick(edit game)
+  wait(edit game, each(4, 0))
+  ash = game.pit.heat_at(below_start) / 1000
+  probing = picky_look(game, has_color)
+  expect probing.text(20) == "Thunk! A huge potato, in ash at {ash}°. The stick is still settling."
+  expect probing.text(21) == "It's Ada's, ordered fluffy."
+  expect look(game, has_color).text(21) == ""
+
+  game.act(:move(:up))
+  screen = picky_look(game, has_color)
+  expect initials(screen, below_start) == ['A'] and label(screen, below_start) == "?"
+  game.act(:move(:down))
+  expect picky_look(game, has_color).text(21) == ""
+}
+
+test "just the probed potatoes that are still buried bear initials, at a picky supper alone" {
+  has_color = each(true, false)
+  var game = Supper.new(7), expected = List.filled(all_spots.size, List<Char>())
+  for at, friend in Friend.all {
+    before = picky_look(game, has_color)
+    expect all_spots.map(spot => initials(before, spot)) == expected
+    probe(edit game, spot_of(game, friend))
+    expected[game.stick.spot.index()].push("ABCDE".char_list()[at])
+    probe(edit game, Spot { column: 4, row: 2 })
+  }
+
+  dig_up(edit game, :ada)
+  juggle(edit game)
+  game.act(:move(:up))
+  expected[below_start.index()].clear()
+  (picky, ordinary) = (picky_look(game, has_color), look(game, has_color))
+  expect all_spots.map(spot => initials(picky, spot)) == expected
+  expect all_spots.all(spot => initials(ordinary, spot).is_empty())
+}
+
+test "a probe that counts says how many layers are burnt right now" {
+  var game = Supper.new(7)
+  game.act(:move(:up))
+  game.act(:probe)
+  for (seconds, burnt) in [
+    (30, "0 burnt layers"),
+    (43, "0 burnt layers"),
+    (44, "1 burnt layer"),
+    (76, "1 burnt layer"),
+    (78, "2 burnt layers"),
+  ] {
+    wait(edit game, seconds * 20 - game.ticks)
+    expect picky_look(game).text(20).contains("° at its heart")
+    expect picky_look(game).text(21) == "It's Bo's, ordered charred. It has {burnt} right now."
+  }
 }

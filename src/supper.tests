@@ -1,4 +1,5 @@
 import ./heat { degrees }
+import ./orders { Orders }
 import ./players { dig_up, go_to, juggle, spot_of, wait }
 import ./pit_scene
 import ./screens { Screen }
@@ -58,11 +59,15 @@ fn reburied(game: Supper, is_out_of_reach: fn(Spot) -> Bool) -> Supper {
   twin
 }
 
-// The pit, with colors and without.
+// The pit at both kinds of supper, with colors and without.
 fn pit_screens(game: Supper) -> List<Screen> {
-  [true, false].map(has_color => {
-    Screen.showing(has_color, (edit picture) => pit_scene.draw(edit picture, game, has_color))
-  })
+  kinds: [Orders?; 2] = [none, Orders.new(0)]
+  kinds.flat_map(picky => [true, false].map(has_color => {
+    Screen.showing(
+      has_color,
+      (edit picture) => pit_scene.draw(edit picture, game, has_color, picky),
+    )
+  }))
 }
 
 type Moves = List<Direction> where it.size <= 10
