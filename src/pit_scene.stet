@@ -220,7 +220,9 @@ fn draw_friends(edit picture: Picture, game: Supper, picky: Orders?) {
     (mood, color) = match game.place_of(friend) {
       :buried(_) | :in_hand if picky is some(orders) => (orders.order_of(friend).name, cream)
       :buried(_) | :in_hand => ("hungry", muted)
-      :on_plate => ("served", gold)
+      :on_plate if picky is none => ("served", gold)
+      :on_plate if game.has_hot_plate(friend) => ("hot", gold)
+      :on_plate => ("not hot", muted)
       :in_dirt => ("dropped", alarm)
     }
 

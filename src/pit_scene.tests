@@ -1,4 +1,4 @@
-import ./players { dig_up, go_to, juggle, spot_of, step_toward, wait }
+import ./players { dig_up, go_to, juggle, probe_bos_until, spot_of, step_toward, wait }
 import ./screens { Screen, channels }
 import ./supper { Action }
 
@@ -426,4 +426,26 @@ test "a probe that counts says how many layers are burnt right now" {
     expect picky_look(game).text(20).contains("° at its heart")
     expect picky_look(game).text(21) == "It's Bo's, ordered charred. It has {burnt} right now."
   }
+}
+
+test "the picky list follows a plate as it turns hot, and as it cools again" {
+  var game = probe_bos_until(58)
+  game.act(:dig)
+  juggle(edit game)
+  served_at = game.ticks
+  for (seconds, word) in [
+    (0, "not hot"),
+    (2, "not hot"),
+    (3, "hot"),
+    (19, "hot"),
+    (20, "not hot"),
+  ] {
+    wait(edit game, served_at + seconds * 20 - game.ticks)
+    expect picky_look(game).friends() == "fluffy, {word}, crispy, fluffy, crispy"
+    expect look(game).friends() == "hungry, served, hungry, hungry, hungry"
+  }
+
+  dig_up(edit game, :dev)
+  wait(edit game, 100)
+  expect picky_look(game).friends() == "fluffy, not hot, crispy, dropped, crispy"
 }

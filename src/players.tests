@@ -1,5 +1,6 @@
 // What a player does, for the tests to share.
 import ./friends { Friend }
+import ./heat { degree }
 import ./pit { Spot }
 import ./supper { Supper }
 
@@ -41,4 +42,13 @@ pub fn juggle(edit game: Supper) {
     if game.hands.gauge(walk.side.other()) >= 5 { game.act(:blow) }
     game.tick()
   }
+}
+
+// With seed 7, Bo's small potato lies just above the start.
+pub fn probe_bos_until(reading: Int) -> Supper {
+  var game = Supper.new(7)
+  game.act(:move(:up))
+  game.act(:probe)
+  while game.stick.heat < reading * degree { game.tick() }
+  game
 }

@@ -19,6 +19,9 @@ const stick_slowness = 4
 // A probe in a potato counts only while the stick is this close to the heart's heat.
 const settled_within = 2 * degree
 
+// A served potato is hot while its heart has at least this heat.
+const hot_from = 80 * degree
+
 pub type Place = buried(Spot) | in_hand | on_plate | in_dirt
 pub type Pose = raised | raking | probing
 pub data Stick { spot: Spot, pose: Pose = :raised, heat: Heat = night_air }
@@ -40,6 +43,8 @@ pub type Supper {
   pub readonly news: News = :quiet,
   pub readonly ticks: Int = 0,
   pub readonly is_over: Bool = false,
+  // The heat of each potato's heart at the moment when supper ended, before any resting.
+  hearts_at_end: [Heat; friend_count] = [night_air; friend_count],
 }
   // The hands have one potato during a walk, and otherwise none.
   claim @places.count(place => place is :in_hand) == if @hands.walk is none { 0 } else { 1 }
@@ -175,6 +180,21 @@ pub fn Supper.potato_of(self, friend: Friend) -> Potato { @potatoes[Int(friend)]
 pub fn Supper.place_of(self, friend: Friend) -> Place { @places[Int(friend)] }
 pub fn Supper.is_probed(self, spot: Spot) -> Bool { @probed[spot.index()] }
 
+// Whether this friend has a hot plate or, once supper is over, had one when it ended.
+pub fn Supper.has_hot_plate(self, friend: Friend) -> Bool {
+  claim if result { @place_of(friend) is :on_plate }
+  claim if not @is_over {
+    result == is_served_hot(@place_of(friend), @potato_of(friend))
+  }
+
+  heat = if @is_over { @hearts_at_end[Int(friend)] } else { @potato_of(friend).layers[heart].heat }
+  @place_of(friend) is :on_plate and heat >= hot_from
+}
+
+spec fn is_served_hot(place: Place, served: Potato) -> Bool {
+  place is :on_plate and served.layers[4].heat >= 80_000
+}
+
 // The last reading that counted at this spot.
 pub fn Supper.reading_at(self, spot: Spot) -> Heat? { @readings[spot.index()] }
 
@@ -266,6 +286,9 @@ pub fn Supper.act(edit self, action: Action) {
     @places[i] == if is_dug { Place.in_hand } else { (old @places)[i] }
   }
 
+  // No action makes a plate hot or cold, not even calling supper, whose resting cools the potatoes.
+  claim every friend: Friend { @has_hot_plate(friend) == (old self).has_hot_plate(friend) }
+
   if @is_over { return }
   match action {
     :toss => @hands.toss()
@@ -282,8 +305,10 @@ pub fn Supper.act(edit self, action: Action) {
 fn Supper.end(edit self) {
   require @hands.walk is none and not @is_over
   claim @is_over
+  claim every i in 0..friend_count { @hearts_at_end[i] == (old @potatoes)[i].layers[heart].heat }
 
   for i in 0..friend_count {
+    @hearts_at_end[i] = @potatoes[i].layers[heart].heat
     if @places[i] is :on_plate | :in_dirt { @potatoes[i].rest() }
   }
 
@@ -346,6 +371,12 @@ pub fn Supper.tick(edit self) {
     } else {
       is_baked_fairly((old @potatoes)[i], @potatoes[i], (old self).heat_around((old @places)[i]))
     }
+  }
+
+  // A plate is hot by its heat after this one tick, even if supper ends here and the potato rests.
+  claim old @is_over or every friend: Friend {
+    @has_hot_plate(friend)
+      == is_served_hot(@place_of(friend), (old self).potato_of(friend).cooled())
   }
 
   // A palm is heated by the skin of the potato that it holds, and otherwise cools.

@@ -228,3 +228,26 @@ test "nothing changes once supper has been called" (action: Action) {
   game.tick()
   expect game.is_over and game == before
 }
+
+test "however supper ends, a plate that was hot then counts as hot, though resting cools it" {
+  var game = Supper.new(7)
+  for friend in [Friend.ada, :cleo, :dev] {
+    dig_up(edit game, friend)
+    juggle(edit game)
+  }
+
+  finish = each(Finish.last_potato, :call_after(4, 0), :fire_dies_after(4, 0))
+  while game.potato_of(:bo).layers[heart].heat < 90 * degree { game.tick() }
+  dig_up(edit game, :bo)
+  expect not game.has_hot_plate(:bo)
+  juggle(edit game)
+  match finish {
+    :last_potato => dig_up(edit game, :esme)
+    :call_after(_, _) => game.act(:call_supper)
+    :fire_dies_after(_, _) => game.pit = Pit.cold()
+  }
+
+  wait(edit game, 100)
+  expect game.is_over and game.potato_of(:bo).layers[heart].heat < 80 * degree
+  expect Friend.all.filter(friend => game.has_hot_plate(friend)) == [:bo]
+}

@@ -1,5 +1,5 @@
 import ./heat { degree }
-import ./players { dig_up, juggle, wait }
+import ./players { dig_up, juggle, probe_bos_until, wait }
 import ./screens { Screen, channels }
 
 // What a person would take a color for: dark is burnt, green is raw, and white to gold is fluffy.
@@ -160,15 +160,6 @@ test "the last screen scores the fluffy layers that it shows on plates" {
 test "the last screen is true of any supper" (seed: u8, turns: [(Seconds, Fate); 5]) {
   set_time_limit(120s)
   expect 0 <= check_last_screen(play(Int(seed), turns)) <= 25
-}
-
-// With seed 7, Bo's small potato lies just above the start.
-fn probe_bos_until(reading: Int) -> Supper {
-  var game = Supper.new(7)
-  game.act(:move(:up))
-  game.act(:probe)
-  while game.stick.heat < reading * degree { game.tick() }
-  game
 }
 
 // Calls supper, and returns the score and all that's written at Bo's seat.
