@@ -2,8 +2,34 @@
 must only panic explicitly
 
 import ./friends { Friend, friend_count }
+import ./potato { Doneness, Potato, layer_count }
 
-pub type Order = fluffy | crispy | charred
+// This many layers should be burnt, from the skin inward, and the rest should be fluffy.
+pub table Order | burnt_layers: Int {
+  fluffy        | 0
+  crispy        | 1
+  charred       | 2
+}
+
+fn Order.wants(self, depth: Int) -> Doneness {
+  if depth < @burnt_layers { :burnt } else { :fluffy }
+}
+
+pub fn Order.layers_as_ordered(self, cut: Potato) -> Int {
+  claim 0 <= result <= layer_count
+
+  var count = 0
+  for depth, layer in cut.layers {
+    if layer.doneness() == @wants(depth) { count += 1 }
+  }
+
+  count
+}
+
+// Whether a layer that should be fluffy is burnt.
+pub fn Order.finds_too_burnt(self, cut: Potato) -> Bool {
+  cut.layers[@burnt_layers..].any(layer => layer.doneness() is :burnt)
+}
 
 // What Ada to Esme order with seed 0.
 const first_orders: [Order; friend_count] = [:fluffy, :crispy, :fluffy, :charred, :crispy]

@@ -1,10 +1,11 @@
 // The end of supper: the potatoes are cut open one by one, and then counted.
 import ./friends { Friend, friend_count }
+import ./orders { Order, Orders }
 import ./picture { Picture, Rgb, alarm, cream, fraction, gold, mix, muted, night, speckle }
 import ./pit_scene { jacket }
 import ./potato { Doneness, Layer, Potato, charcoal, heart, layer_count }
 import ./supper { Supper }
-import ./tally { Tally }
+import ./tally { Tally, best_points, picky_points, picky_score }
 
 const ticks_per_cut = 12
 pub const ticks_to_cut_all = ticks_per_cut * friend_count
@@ -37,25 +38,34 @@ table verdict(score: Int) -> Str {
 }
 
 // `ticks` is the time since supper ended.
-pub fn draw(edit picture: Picture, game: Supper, ticks: Int) {
+pub fn draw(edit picture: Picture, game: Supper, ticks: Int, picky: Orders? = none) {
   tally = Tally.of(game)
   picture.center(40, 0, if game.pit.is_dead() { "THE FIRE IS OUT" } else { "SUPPER TIME" }, gold)
   for seat, friend in tally.everyone() {
-    draw_setting(edit picture, seat, friend, ending_of(tally, friend))
-    if ticks >= (seat + 1) * ticks_per_cut {
-      draw_cut_open(edit picture, seat, game.potato_of(friend), ending_of(tally, friend))
+    (cut, ending) = (game.potato_of(friend), ending_of(tally, friend))
+    draw_setting(edit picture, seat, friend, ending)
+    if ticks < (seat + 1) * ticks_per_cut { continue }
+    draw_cut_open(edit picture, seat, cut)
+    match picky {
+      some(orders) => draw_judgment(edit picture, seat, game, orders, friend, ending)
+      none => draw_comment(edit picture, seat, comment(cut, ending))
     }
   }
 
   if ticks < ticks_to_cut_all { return }
-  score = tally.score(game)
   counts = [
     "{tally.on_plates.size} served",
     "{tally.in_dirt.size} dropped",
     "{tally.in_ashes.size} left in the ashes",
   ]
-  picture.center(40, 21, "{counts.join(", ")}. Fluffy layers served: {score} of {best_score}.")
-  picture.center(40, 22, verdict(score), gold)
+
+  (scored, score, best) = match picky {
+    some(orders) => ("Points", picky_score(game, orders), friend_count * best_points)
+    none => ("Fluffy layers served", tally.score(game), best_score)
+  }
+
+  picture.center(40, 21, "{counts.join(", ")}. {scored}: {score} of {best}.")
+  picture.center(40, 22, verdict(if picky is none { score } else { score / 2 }), gold)
 }
 
 fn ending_of(tally: Tally, friend: Friend) -> Ending {
@@ -77,7 +87,7 @@ fn draw_setting(edit picture: Picture, seat: Int, friend: Friend, ending: Ending
   })
 }
 
-fn draw_cut_open(edit picture: Picture, seat: Int, cut: Potato, ending: Ending) {
+fn draw_cut_open(edit picture: Picture, seat: Int, cut: Potato) {
   left = seat * setting_width
 
   // The cut is a pixel smaller all round, so the jacket stays as its outline.
@@ -90,8 +100,36 @@ fn draw_cut_open(edit picture: Picture, seat: Int, cut: Potato, ending: Ending) 
     picture.write(left + 2, 13 + depth, layer_names[depth], muted)
     picture.write(left + 9, 13 + depth, "{layer.doneness()}", word_color(layer.doneness()))
   }
+}
 
-  picture.center(left + 8, 19, "\"{comment(cut, ending)}\"")
+fn draw_comment(edit picture: Picture, seat: Int, said: Str) {
+  picture.center(seat * setting_width + 8, 19, "\"{said}\"")
+}
+
+// What a picky friend ordered, what they say, and the points that they give.
+fn draw_judgment(
+  edit picture: Picture,
+  seat: Int,
+  game: Supper,
+  orders: Orders,
+  friend: Friend,
+  ending: Ending,
+) {
+  left = seat * setting_width
+  (order, cut) = (orders.order_of(friend), game.potato_of(friend))
+  picture.write(left + 2, 18, "order", friend.shirt)
+  picture.write(left + 9, 18, order.name, friend.shirt)
+
+  points = picky_points(game, orders, friend)
+  earned = points.with_noun("pt", "pts")
+  if ending is :plated {
+    heat = if game.has_hot_plate(friend) { "hot" } else { "not hot" }
+    draw_comment(edit picture, seat, picky_comment(cut, order, points))
+    picture.center(left + 8, 20, "{heat}, {earned}", friend.shirt)
+  } else {
+    draw_comment(edit picture, seat, comment(cut, ending))
+    picture.center(left + 8, 20, earned, friend.shirt)
+  }
 }
 
 // The three kinds also differ in brightness, which is all that a terminal without colors shows.
@@ -116,4 +154,12 @@ fn comment(cut: Potato, ending: Ending) -> Str {
     :plated if burnt > 0 => "Smoky!"
     :plated => "Heavenly!"
   }
+}
+
+// What a picky friend says of a potato on their plate.
+fn picky_comment(cut: Potato, order: Order, points: Int) -> Str {
+  if points == best_points { return "Heavenly!" }
+  if order.layers_as_ordered(cut) == layer_count { return "Bit cold." }
+  if cut.count(:raw) > 0 { return "Crunchy..." }
+  if order.finds_too_burnt(cut) { "Too burnt!" } else { "Too pale!" }
 }

@@ -28,7 +28,7 @@ fn shows_rings(screen: Screen, seat: Int, cut: Potato) -> Bool {
 }
 
 fn cut_face(cut: Potato, has_color: Bool) -> Screen {
-  Screen.showing(has_color, (edit picture) => draw_cut_open(edit picture, 0, cut, :plated))
+  Screen.showing(has_color, (edit picture) => draw_cut_open(edit picture, 0, cut))
 }
 
 test "the rings are the layers, with the skin outside and the heart in the middle" (cut: Potato) {
@@ -67,7 +67,7 @@ test "without colors, raw, fluffy and burnt flesh never share a shade" {
 fn shaded_setting(cut: Potato, seat: Int) -> Screen {
   Screen.showing(false, (edit picture) => {
     draw_setting(edit picture, seat, :ada, :forgotten)
-    draw_cut_open(edit picture, seat, cut, :forgotten)
+    draw_cut_open(edit picture, seat, cut)
   })
 }
 
@@ -206,4 +206,144 @@ expect not verdict(24).contains("Perfect")
 test "a potato is heavenly just if it's on a plate and fluffy right through" (cut: Potato) {
   ending = each(Ending.all)
   expect (comment(cut, ending) == "Heavenly!") == (ending is :plated and cut.count(:fluffy) == 5)
+}
+
+fn picky_screen(game: Supper, seed: Int, has_color: Bool) -> Screen {
+  Screen.showing(has_color, (edit picture) => {
+    draw(edit picture, game, ticks_to_cut_all, Orders.new(seed))
+  })
+}
+
+// Digs up the potato under the stick, takes it to its plate, and then waits.
+fn served(take game: Supper, seconds_after: Int = 0) -> Supper {
+  game.act(:dig)
+  juggle(edit game)
+  wait(edit game, seconds_after * 20)
+  game
+}
+
+fn probe_bos_for(seconds: Int) -> Supper {
+  var game = probe_bos_until(0)
+  wait(edit game, seconds * 20)
+  game
+}
+
+// Calls a picky supper with seed 7, and returns Bo's layers, his comment and his points.
+fn bos_judgment(take game: Supper) -> Text {
+  game.act(:call_supper)
+  check_picky_screen(game, 7)
+  screen = picky_screen(game, 7, true)
+  seat = List.filled_by(5, at => screen.text(1, 16 * at, 16)).find("Bo") else panic("he has a seat")
+  (words_at(screen, seat) + [19, 20].map(row => screen.text(row, 16 * seat, 16))).join(" ")
+}
+
+table layers_for(order: Str) -> Str {
+  "fluffy" => "fluffy fluffy fluffy fluffy fluffy"
+  "crispy" => "burnt fluffy fluffy fluffy fluffy"
+  else     => "burnt burnt fluffy fluffy fluffy"
+}
+
+// Works out a seat's points and comment from nothing but its other words.
+fn judge_by_words(screen: Screen, seat: Int) -> (Int, Text) {
+  caption = screen.text(2, 16 * seat, 16)
+  if caption == "in the dirt" { return (0, "Gritty.") }
+  if caption == "in the ash" { return (0, "There it is.") }
+
+  (got, order) = (words_at(screen, seat), screen.text(18, 16 * seat + 9, 7))
+  wanted = layers_for(order).words().list()
+  wrong = [0, 1, 2, 3, 4].filter(depth => got[depth] != wanted[depth]).map(depth => got[depth])
+  is_hot = screen.text(20, 16 * seat, 16).starts_with("hot")
+  if wrong.is_empty() {
+    return if is_hot { (10, "Heavenly!") } else { (8, "Bit cold.") }
+  }
+
+  points = 5 - wrong.size + if is_hot { 2 } else { 0 }
+  if wrong.has("raw") { return (points, "Crunchy...") }
+  (points, if wrong.has("burnt") { "Too burnt!" } else { "Too pale!" })
+}
+
+// Checks the whole of a picky supper's last screen, whose words are the same without colors.
+fn check_picky_screen(game: Supper, seed: Int) {
+  (screen, shaded) = (picky_screen(game, seed, true), picky_screen(game, seed, false))
+  ordinary = Screen.showing(true, (edit picture) => draw(edit picture, game, ticks_to_cut_all))
+  for row in 0..24 { expect screen.text(row) == shaded.text(row) }
+  for row in 0..18 { expect screen.text(row) == ordinary.text(row) }
+
+  var score = 0
+  for seat, friend in Tally.of(game).everyone() {
+    expect screen.text(1, 16 * seat, 16) == friend.title
+    expect shows_rings(screen, seat, game.potato_of(friend))
+    expect screen.text(18, 16 * seat, 16) == "order  {Orders.new(seed).order_of(friend)}"
+
+    (points, said) = judge_by_words(screen, seat)
+    heat = match game.place_of(friend) {
+      :on_plate => if game.has_hot_plate(friend) { "hot, " } else { "not hot, " }
+      else => ""
+    }
+
+    expect screen.text(19, 16 * seat, 16) == "\"{said}\""
+    expect screen.text(20, 16 * seat, 16) == "{heat}{points.with_noun("pt", "pts")}"
+    score += points
+  }
+
+  expect screen.text(21) == "{ordinary.text(21).cut('.').0}. Points: {score} of 50."
+  expect screen.text(22) == verdict(score / 2)
+}
+
+test "the last screen is true of any picky supper" (seed: i8, turns: [(Seconds, Fate); 5]) {
+  set_time_limit(120s)
+  check_picky_screen(play(Int(seed), turns), Int(seed))
+}
+
+test "a potato that's as ordered earns 10 while it's hot, and then 8" {
+  (seconds, judged) = each(
+    (0, `"Heavenly!" hot, 10 pts`),
+    (57, `"Heavenly!" hot, 10 pts`),
+    (59, `"Bit cold." not hot, 8 pts`),
+    (90, `"Bit cold." not hot, 8 pts`),
+  )
+
+  expect bos_judgment(served(probe_bos_for(77), seconds))
+    == "burnt burnt fluffy fluffy fluffy {judged}"
+}
+
+test "a picky score is out of 50, and gets the verdict of its half" {
+  var game = served(probe_bos_for(77))
+  game.act(:call_supper)
+  screen = picky_screen(game, 7, true)
+  expect screen.text(21) == "1 served, 0 dropped, 4 left in the ashes. Points: 10 of 50."
+  expect screen.text(22) == "Everyone says they weren't that hungry anyway."
+}
+
+test "a potato that's as ordered earns nothing in the ash or the dirt" {
+  var game = probe_bos_for(78)
+  expect bos_judgment(game) == `burnt burnt fluffy fluffy fluffy "There it is." 0 pts`
+  game.act(:dig)
+  wait(edit game, 100)
+  expect bos_judgment(game) == `burnt burnt fluffy fluffy fluffy "Gritty." 0 pts`
+}
+
+test "a fluffy potato is too pale for one who ordered it charred, and scores its heat at the end" {
+  (reading, seconds, earned) = each(
+    (90, 0, "hot, 5 pts"),
+    (58, 0, "not hot, 3 pts"),
+    (58, 10, "hot, 5 pts"),
+    (58, 30, "not hot, 3 pts"),
+  )
+
+  expect bos_judgment(served(probe_bos_until(reading), seconds))
+    == `fluffy fluffy fluffy fluffy fluffy "Too pale!" ` + earned
+}
+
+test "a picky friend finds an early potato crunchy, and a late one too burnt" {
+  expect bos_judgment(served(probe_bos_until(30)))
+    == `fluffy fluffy raw raw raw "Crunchy..." not hot, 0 pts`
+  expect bos_judgment(served(probe_bos_for(105)))
+    == `burnt burnt burnt burnt burnt "Too burnt!" hot, 4 pts`
+}
+
+test "a potato that's both raw and too burnt is crunchy" {
+  var cut = Potato.new(:huge)
+  for _ in 0..600 { cut.bake(400 * degree) }
+  expect Order.fluffy.finds_too_burnt(cut) and picky_comment(cut, :fluffy, 2) == "Crunchy..."
 }

@@ -2,7 +2,14 @@
 must only panic explicitly
 
 import ./friends { Friend, friend_count }
-import ./supper { Supper }
+import ./orders { Order, Orders }
+import ./potato { Potato, layer_count }
+import ./supper { Place, Supper }
+
+// What a picky friend gives besides a point for each layer that's as ordered.
+const exact_bonus = 3
+const hot_bonus = 2
+pub const best_points = layer_count + exact_bonus + hot_bonus
 
 // The owners of the potatoes that ended in each place.
 pub data Tally { on_plates: List<Friend>, in_dirt: List<Friend>, in_ashes: List<Friend> }
@@ -57,4 +64,49 @@ spec fn fluffy_layers(game: Supper, friend: Friend) -> Int {
 
 spec fn points_for(game: Supper, friend: Friend) -> Int {
   if game.places[Int(friend)] is :on_plate { fluffy_layers(game, friend) } else { 0 }
+}
+
+pub fn picky_score(game: Supper, orders: Orders) -> Int {
+  require game.is_over
+  claim 0 <= result <= 50
+  claim result == Friend.all.sum(friend => picky_points(game, orders, friend))
+
+  Friend.all.sum(friend => picky_points(game, orders, friend))
+}
+
+pub fn picky_points(game: Supper, orders: Orders, friend: Friend) -> Int {
+  require game.is_over
+  claim never panics
+  claim result == earned(
+    orders.order_of(friend),
+    game.potatoes[Int(friend)],
+    game.places[Int(friend)],
+    game.has_hot_plate(friend),
+  )
+
+  // Nobody gives full points for a potato that's cold, or raw anywhere.
+  claim 0 <= result <= 10
+  claim if result == 10 {
+    game.has_hot_plate(friend) and game.potato_of(friend).count(:raw) == 0
+  }
+
+  if game.place_of(friend) is not :on_plate { return 0 }
+  var points = orders.order_of(friend).layers_as_ordered(game.potato_of(friend))
+  if points == layer_count { points += exact_bonus }
+  if game.has_hot_plate(friend) { points += hot_bonus }
+  points
+}
+
+// A friend's points come from these four things alone.
+spec fn earned(order: Order, cut: Potato, place: Place, was_hot: Bool) -> Int {
+  as_ordered = [
+    cut.layers[0].doneness() == if order is :fluffy { :fluffy } else { :burnt },
+    cut.layers[1].doneness() == if order is :charred { :burnt } else { :fluffy },
+    cut.layers[2].doneness() is :fluffy,
+    cut.layers[3].doneness() is :fluffy,
+    cut.layers[4].doneness() is :fluffy,
+  ].count(is_right => is_right)
+
+  if place is not :on_plate { return 0 }
+  as_ordered + (if as_ordered == 5 { 3 } else { 0 }) + (if was_hot { 2 } else { 0 })
 }

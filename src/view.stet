@@ -69,7 +69,7 @@ fn scene(app: App) -> Picture {
     help_scene.draw(edit picture)
     picture.write_keys(23, [("Space", "play"), ("q", "quit")])
   } else if app.game.is_over {
-    table_scene.draw(edit picture, app.game, app.ticks_since_supper)
+    table_scene.draw(edit picture, app.game, app.ticks_since_supper, app.orders())
     if app.has_counted() { picture.write_keys(23, [("n", "new fire"), ("q", "quit")]) }
     picture.center(66, 23, "seed {app.seed}", muted)
   } else if app.game.hands.walk is some(walk) {
