@@ -40,6 +40,16 @@ pub fn App.has_counted(self) -> Bool { @ticks_since_supper >= ticks_to_cut_all }
 // The next seed follows from this one, so a whole sitting can be played again.
 pub fn App.light_another_fire(edit self) {
   @seed = @seed +% 1
+  @relight()
+}
+
+// Lights the same fire afresh, as the other kind of supper.
+pub fn App.switch_kind(edit self) {
+  @is_picky = not @is_picky
+  @relight()
+}
+
+fn App.relight(edit self) {
   @game = Supper.new(@seed)
   @ticks_since_supper = 0
 }

@@ -50,6 +50,7 @@ fn handle_events(edit app: App) {
     if ui.is_pressed(:char(' ')) or ui.is_pressed(:char('p')) { app.is_paused = false }
   } else if app.has_counted() {
     if ui.is_pressed(:char('n')) { app.light_another_fire() }
+    if ui.is_pressed(:char('k')) { app.switch_kind() }
   } else {
     keys = if app.game.hands.walk is some(walk) { walk_keys(walk) } else { copy pit_keys }
     for (key, action) in keys {
@@ -70,8 +71,16 @@ fn scene(app: App) -> Picture {
     picture.write_keys(23, [("Space", "play"), ("q", "quit")])
   } else if app.game.is_over {
     table_scene.draw(edit picture, app.game, app.ticks_since_supper, app.orders())
-    if app.has_counted() { picture.write_keys(23, [("n", "new fire"), ("q", "quit")]) }
-    picture.center(66, 23, "seed {app.seed}", muted)
+    if app.has_counted() {
+      other_kind = if app.is_picky { "ordinary supper" } else { "picky supper" }
+      picture.write_keys(23, [("n", "new fire"), ("k", other_kind), ("q", "quit")])
+    }
+
+    if app.is_picky {
+      picture.center(63, 23, "picky seed {app.seed}", muted)
+    } else {
+      picture.center(66, 23, "seed {app.seed}", muted)
+    }
   } else if app.game.hands.walk is some(walk) {
     walk_scene.draw(edit picture, app.game, walk, app.orders())
     if app.awaits_first_toss() {

@@ -330,3 +330,67 @@ test "the walk shows the order under the owner's name, at a picky supper alone" 
   player.app.is_picky = false
   expect player.screen().text(1) == ""
 }
+
+test "after the count, n keeps the kind of supper, and k lights the same fire as the other kind" {
+  var player = Player.picky(7)
+  expect player.screen().friends() == "fluffy, charred, crispy, fluffy, crispy"
+  _ = player.press("c")
+  expect player.wait(60).contains("0 of 50.")
+  expect player.screen().text(23, 0, 45) == "n new fire   k ordinary supper   q quit"
+  expect player.screen().text(23, 45, 35) == "picky seed 7"
+
+  _ = player.press("n")
+  expect player.screen().friends() == "charred, crispy, fluffy, crispy, fluffy"
+  _ = player.press(" ")
+  _ = player.wait(5)
+  _ = player.press("c")
+  _ = player.wait(60)
+  _ = player.press("k")
+  expect player.app.game == Supper.new(8)
+  expect player.screen().friends() == "hungry, hungry, hungry, hungry, hungry"
+  expect not player.press("c").contains("heart")
+  expect player.wait(60).contains("0 of 25.")
+  expect player.screen().text(23, 0, 45) == "n new fire   k picky supper   q quit"
+  expect player.screen().text(23, 45, 35) == "seed 8"
+
+  _ = player.press("k")
+  expect player.app.game == Supper.new(8)
+  expect player.screen().friends() == "charred, crispy, fluffy, crispy, fluffy"
+}
+
+test "k does nothing at the pit, in the help, on a walk or during the count" {
+  var player = Player.picky(7)
+  player.app.is_picky = each(true, false)
+  _ = player.press(each("r", "p", "\x1b[A\r", "c"))
+  _ = player.wait(3)
+  before = copy player.app
+  _ = player.press("k")
+  expect player.app == before
+}
+
+test "the longest seed fits beside the keys" {
+  var player = Player.picky(Int.min_value())
+  _ = player.press("c")
+  _ = player.wait(60)
+  expect player.screen().text(23).words().list().join(" ")
+    == "n new fire k ordinary supper q quit picky seed -9223372036854775808"
+}
+
+type Presses = List<(u8, Ticks)> where it.size <= 8
+
+test "the same keys play the same in both kinds of supper" (presses: Presses) {
+  set_time_limit(120s)
+  keys = ["\x1b[A", "\x1b[B", "\x1b[C", "\x1b[D", " ", "r", "\r", "\x1b[A\r", "c"]
+  games = [true, false].map(is_picky => {
+    var player = Player.picky(7)
+    player.app.is_picky = is_picky
+    for (choice, ticks) in presses {
+      _ = player.press(keys[choice % keys.size])
+      for _ in 0..ticks { player.app.tick() }
+    }
+
+    player.app.game
+  })
+
+  expect games[0] == games[1]
+}
