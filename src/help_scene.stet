@@ -2,6 +2,9 @@
 import ./picture { Picture, cream, gold, mix, muted, night, speckle }
 import ./pit_scene { ember_color, jacket }
 
+const title = "H O T   P O T A T O   S U P P E R"
+const story = "Five friends each buried a potato, and nobody remembers where."
+
 const advice = [
   ("FIND", "Move with the arrows and probe with Space. A blue number"),
   ("", "counts the potatoes in the eight patches around it."),
@@ -14,8 +17,19 @@ const advice = [
   ("", "Every catch stings. Up blows on your free hand."),
 ]
 
+const picky_advice = [
+  ("ORDERS", "Fluffy is five fluffy layers. Crispy is a burnt skin, and"),
+  ("", "charred is a burnt skin and outer layer, with the rest fluffy."),
+  ("", "Ash above about 220° burns a skin in good time. A probe tells"),
+  ("", "whose potato it is and, once settled, how many layers are burnt."),
+  ("HOT", "A plate is hot while its potato's heart is at 80° or more."),
+  ("", "What scores is whether it's hot at the moment when supper ends."),
+  ("POINTS", "Only plates earn: 1 for each layer that's as ordered, 3 more"),
+  ("", "if all five are, and 2 more if it's hot. The best score is 50."),
+]
+
 pub fn draw(edit picture: Picture) {
-  picture.center(40, 0, "H O T   P O T A T O   S U P P E R", gold)
+  picture.center(40, 0, title, gold)
   picture.oval(22, 9, (36, 7), (x, y, out) => {
     if speckle(x, y) > 0.3 + 0.6 * out {
       ember_color(x, y, 0)
@@ -28,13 +42,29 @@ pub fn draw(edit picture: Picture) {
     mix(jacket, night, 0.4 * out * out + if speckle(x, y, 5) < 0.1 { 0.3 } else { 0.0 })
   })
 
-  picture.center(40, 8, "Five friends each buried a potato, and nobody remembers where.")
+  picture.center(40, 8, story)
   picture.center(40, 9, "Get them to their plates, fluffy right through, before the fire dies.")
   var row = 10
   for (topic, line) in advice {
     if not topic.is_empty() { row += 1 }
-    picture.write(5, row, topic, gold)
-    picture.write(13, row, line, mix(cream, muted, 0.4))
+    draw_advice(edit picture, row, topic, line)
     row += 1
   }
+}
+
+// This does without the picture and the gaps, to fit on one page.
+pub fn draw_picky(edit picture: Picture) {
+  picture.center(40, 0, title, gold)
+  picture.center(40, 2, story)
+  picture.center(40, 3, "They're picky: serve them cooked to order, and hot, before the fire dies.")
+  var row = 5
+  for (topic, line) in advice[..] + picky_advice[..] {
+    draw_advice(edit picture, row, topic, line)
+    row += 1
+  }
+}
+
+fn draw_advice(edit picture: Picture, row: Int, topic: Str, line: Str) {
+  picture.write(5, row, topic, gold)
+  picture.write(13, row, line, mix(cream, muted, 0.4))
 }

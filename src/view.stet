@@ -67,7 +67,7 @@ fn handle_events(edit app: App) {
 fn scene(app: App) -> Picture {
   var picture = Picture.new()
   if app.is_paused {
-    help_scene.draw(edit picture)
+    if app.is_picky { help_scene.draw_picky(edit picture) } else { help_scene.draw(edit picture) }
     picture.write_keys(23, [("Space", "play"), ("q", "quit")])
   } else if app.game.is_over {
     table_scene.draw(edit picture, app.game, app.ticks_since_supper, app.orders())

@@ -394,3 +394,21 @@ test "the same keys play the same in both kinds of supper" (presses: Presses) {
 
   expect games[0] == games[1]
 }
+
+test "a picky supper's help keeps the ordinary advice, and adds orders, hot plates and points" {
+  var player = Player.beginner()
+  player.app.has_color = each(true, false)
+  (ordinary, ordinary_text) = (player.screen(), player.look())
+  player.app.is_picky = true
+  picky = player.look()
+  for row in 10..24 { expect picky.contains(ordinary.text(row)) }
+  for line in [
+    "charred is a burnt skin and outer layer, with the rest fluffy.",
+    "Ash above about 220° burns a skin in good time.",
+    "how many layers are burnt.",
+    "A plate is hot while its potato's heart is at 80° or more.",
+    "if all five are, and 2 more if it's hot. The best score is 50.",
+  ] {
+    expect picky.contains(line) and not ordinary_text.contains(line)
+  }
+}
