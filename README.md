@@ -8,6 +8,7 @@ cooking as it cools, and always finishes before it's cut.
     stet build
     tmp/main             # a new fire
     tmp/main --seed 7    # the same fire every time
+    tmp/main --picky     # a harder supper, with or without --seed
 
 It needs a terminal of 80 by 24, and looks best with 256 colors or more. In color it needs a fast
 link: the pit sends up to about 600 KB a second, and a link that queues frames can show a full gauge
@@ -26,7 +27,29 @@ late. With NO_COLOR it sends far less.
 | Space, or the arrow toward the free hand | Toss. You walk only while you hold the potato, and each catch stings, so hang on until the gauge is nearly full. |
 | Up | Blow on the free hand. |
 
-p pauses and shows the help, q quits, and n lights a new fire after the count.
+If you toss too soon three times in a row, the walk tells you to hold on longer.
+
+p pauses and shows the help, and q quits. After the count, n lights a new fire for the same kind of
+supper, and k lights the same fire afresh as the other kind, ordinary or picky.
+
+## Picky suppers
+Picky friends want their potatoes cooked to order, and hot. The seed decides who orders what, and
+the list of friends and the walk both show it.
+
+| Order | Burnt | Fluffy |
+|-|-|-|
+| Fluffy | nothing | all five layers |
+| Crispy | the skin | the other four |
+| Charred | the skin and the outer layer | the other three |
+
+Ash above about 220° burns a skin in good time. Any probe in a potato names its owner and order, and
+leaves the owner's initial on it. Once the stick has settled, it also counts the burnt layers.
+
+A served potato is hot while its heart is at 80° or more, and the list says "hot" or "not hot". What
+scores is whether it's hot at the moment when supper ends, before it rests.
+
+A potato on a plate earns 1 point for each rested layer that's as ordered, 3 more if all five are,
+and 2 more if it's hot. Any other earns nothing. The score is out of 50.
 
 ## What's proved
 These hold for every seed and whatever the player does. Time goes in ticks.
@@ -55,8 +78,17 @@ These hold for every seed and whatever the player does. Time goes in ticks.
 - **Resting.** However supper ends, each potato on a plate or in the dirt first cools in the night
   air, by the rules above, until no layer is hot enough to cook. That always finishes. Once a potato
   is lifted, neither time nor the player changes how it cuts open. A buried one gets no rest.
-- **The count.** It has every potato exactly once, in the place where it ended. The score is the
-  number of fluffy layers on plates.
+- **The count.** It has every potato exactly once, in the place where it ended. An ordinary score
+  is the number of fluffy layers on plates.
+- **Orders.** With each next seed, everyone takes the following friend's order, and Esme takes
+  Ada's. Seeds five apart have the same orders.
+- **Hot plates.** Until supper ends, a plate is hot just while its potato's heart is at 80° or more.
+  However supper ends, each plate then stays as hot or not as it was before any resting.
+- **Picky points.** The score is the sum of the five friends' points. Each follows the rule above,
+  from only that friend's order, their own rested potato, its place and whether it was hot.
+- **Both kinds of supper** start alike from a seed, and every action and tick does the same in both
+  to the fire, the potatoes and the hands. That the same keys give the same actions, and that n and
+  k start afresh, is only tested.
 
 The proofs stop at the rules. They say nothing of the screen, the keys or the clock, and they take
 as given the numbers that tune the game, such as how much cooking counts as fluffy or burnt.
@@ -71,6 +103,9 @@ as given the numbers that tune the game, such as how much cooking counts as fluf
   or more, cooler ash, embers and stones all look different. It gives away nothing about a potato
   until the player probes on or beside it. The marks and the remark give a heart's heat only if it
   was read within 2°.
+- **The picky screens,** with or without color: the orders, initials, burnt layers, "hot" and "not
+  hot", points, comments, verdict and help, and who orders what with seed 0.
+- **The advice** after three hasty tosses, and when it goes.
 - **That moving, raking and blowing take effect,** and the numbers of lumps.
 - **The keys, the clock and the seed,** and that time stops when it should.
 - **The tuning.** How fast heat spreads and potatoes cook, how far each plate is, that a person's
@@ -79,7 +114,8 @@ as given the numbers that tune the game, such as how much cooking counts as fluf
 The arithmetic and indexes outside the rules, as in the drawing code, are checked at run time.
 
 ## The code
-In src/, the rules are in potato, pit, hands, supper and tally, and use no ports. The `_scene` files
-each draw a screen on a picture, view has the keys, and display tells whether the terminal is
-keeping up. screens.tests reads a drawn frame back, so that a test can check what a player would
-see.
+In src/, the rules are in potato, pit, hands, supper, orders and tally, and use no ports. A Supper
+doesn't know which kind it is: app does, and has the orders for the scenes and the count. The
+`_scene` files each draw a screen on a picture, view has the keys, and display tells whether the
+terminal is keeping up. screens.tests reads a drawn frame back, so that a test can check what a
+player would see.

@@ -53,3 +53,24 @@ fn App.relight(edit self) {
   @game = Supper.new(@seed)
   @ticks_since_supper = 0
 }
+
+// Takes an action, or lets a tick pass, in both kinds of supper. This is here for its claim: two
+// sittings that differ only in their kind go on differing only in that.
+pub fn kinds_play_alike(app: App, step: Action?) -> Bool {
+  claim result
+
+  var ordinary = App { ..app, is_picky: false }, picky = App { ..app, is_picky: true }
+  if step is some(action) {
+    ordinary.act(action)
+    picky.act(action)
+  } else {
+    ordinary.tick()
+    picky.tick()
+  }
+
+  picky == App { ..ordinary, is_picky: true }
+}
+
+pub proof fn kinds_start_alike(seed: Int, has_color: Bool) {
+  claim App.new(seed, has_color, true) == App { ..App.new(seed, has_color, false), is_picky: true }
+}

@@ -120,16 +120,16 @@ pub fn Hands.toss(edit self) {
 
   claim @palms == old @palms
 
-  walk = @walk else return
+  edit walk = @walk else return
   if not walk.is_held() { return }
-  @walk = Walk {
+  if walk.is_too_soon_to_toss() { walk.hasty_tosses += 1 } else { walk.hasty_tosses = 0 }
+  walk = Walk {
     ..walk,
     side: walk.side.other(),
     ticks_to_land: flight_ticks,
     ticks_wincing: 0,
     has_tossed: true,
     steps_at_last_toss: walk.steps,
-    hasty_tosses: if walk.is_too_soon_to_toss() { walk.hasty_tosses + 1 } else { 0 },
   }
 }
 

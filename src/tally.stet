@@ -69,7 +69,14 @@ spec fn points_for(game: Supper, friend: Friend) -> Int {
 pub fn picky_score(game: Supper, orders: Orders) -> Int {
   require game.is_over
   claim 0 <= result <= 50
-  claim result == Friend.all.sum(friend => picky_points(game, orders, friend))
+  claim result == Friend.all.sum(
+    friend => earned(
+      orders.order_of(friend),
+      game.potatoes[Int(friend)],
+      game.places[Int(friend)],
+      game.has_hot_plate(friend),
+    )
+  )
 
   Friend.all.sum(friend => picky_points(game, orders, friend))
 }
