@@ -62,7 +62,7 @@ None.
 In picky suppers alone:
 - With seed 0, Ada to Esme order fluffy, crispy, fluffy, charred, crispy. With each next seed,
   everyone takes the following friend's order, and Esme takes Ada's. Seeds five apart have the same
-  orders, negative ones too.
+  orders, negative ones too. So n repeats the orders once, where the largest seed wraps around.
 - The list of friends shows the order in place of "hungry", and "hot" or "not hot" in place of
   "served", with no number. A plate can turn hot as well as cool. The walk shows the order too.
 - However brief, a probe in a potato names its owner and order, and leaves the owner's initial on
