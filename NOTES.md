@@ -1,7 +1,10 @@
 # Notes
 
 ## Open questions
-None.
+- What should w do on a walk that won't reach the plate without another toss? Five seconds of
+  pressing nothing would drop the potato with its full gauge never shown, against rule 3. So there
+  the wait stops one tick before the gauge fills, and w does nothing more until a toss or the drop.
+  That leaves the usual 0.45 s to toss. Ignoring w on such a walk would also keep the rule.
 
 ## Rules that must always hold
 1. Each layer of a potato cooks by the heat that reached it, and heat gets there only through the
@@ -20,6 +23,8 @@ None.
     order, their own rested potato, its place, and its heat when supper ended.
 12. With the same seed and the same play, the fire, the potatoes and the hands behave the same in
     both kinds of supper.
+13. Time that passes by w does just what the same time would have done by the clock: to the fire,
+    the potatoes, the readings, the palms and the score.
 
 ## Other rules
 - A potato belongs to one friend and goes to that friend's plate. Ada's is the nearest, and Esme's
@@ -49,6 +54,9 @@ None.
 - After blowing, the player needs 1.5 s to breathe in.
 - Time stops during the help, on a terminal that's too small or isn't taking output, and from the
   first lift of a sitting until the first toss.
+- Each press of w passes five seconds, even on a walk that reaches its plate in that time. If supper
+  ends first, so does the wait, and the cutting starts from the first potato at its usual pace.
+- While time is stopped, and once supper has ended, w does nothing and isn't kept for later.
 - After the count, n takes the next seed and keeps the kind of supper, and k keeps the seed and
   takes the other kind. Either fire starts at once, without the help. Elsewhere k does nothing.
 - The last screen shows the seed, with "picky" beside it for a picky supper.
