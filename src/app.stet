@@ -1,7 +1,9 @@
 // The state of the whole program, around the supper that's being played.
 import ./orders { Orders }
-import ./supper { Action, Supper }
+import ./supper { Action, Supper, ticks_per_second }
 import ./table_scene { ticks_to_cut_all }
+
+const ticks_per_wait = 5 * ticks_per_second
 
 pub data App {
   seed: Int,
@@ -33,6 +35,18 @@ pub fn App.awaits_first_toss(self) -> Bool { @game.hands.walk is not none and no
 pub fn App.tick(edit self) {
   if @awaits_first_toss() { return }
   if @game.is_over { @ticks_since_supper += 1 } else { @game.tick() }
+}
+
+// Lets five seconds of supper pass at once. Filling the gauge under a potato, and the warning that
+// follows, are left to the clock, since the player has to see them before a drop.
+pub fn App.wait(edit self) {
+  if @awaits_first_toss() or @game.hands.must_toss() { return }
+  for _ in 0..ticks_per_wait {
+    var next = @game
+    next.tick()
+    if next.hands.must_toss() { return }
+    @game = next
+  }
 }
 
 pub fn App.has_counted(self) -> Bool { @ticks_since_supper >= ticks_to_cut_all }

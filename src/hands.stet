@@ -101,6 +101,11 @@ pub fn Hands.gauge(self, side: Side) -> Int {
   @palms[Int(side)] * gauge_cells / full_palm
 }
 
+// Whether the potato is in a hand whose gauge is full, so that only a toss can save it.
+pub fn Hands.must_toss(self) -> Bool {
+  @walk is some(walk) and walk.is_held() and @gauge(walk.side) == gauge_cells
+}
+
 // Picks up a potato in the cooler hand.
 pub fn Hands.lift(edit self, distance: Distance) {
   claim @walk is some(walk) and walk.steps == 0 and walk.ticks_wincing == 0 and not walk.has_tossed

@@ -121,7 +121,7 @@ test "a potato is dropped only after the screen has shown a full gauge for nine 
 }
 
 type Ticks = Int where 1 <= it <= 40
-type Juggle = hold(Ticks) | toss | blow | pause | shrink | stall
+type Juggle = hold(Ticks) | toss | blow | wait | pause | shrink | stall
 type Juggles = List<Juggle> where it.size <= 8
 
 // A player who knows nothing but the screen. `warnings` counts the latest frames in a row that had
@@ -151,6 +151,7 @@ fn watch_walk(juggles: [Juggle]) -> Watcher {
       :hold(ticks) => watcher.watch(ticks)
       :toss => _ = watcher.player.press(" ")
       :blow => _ = watcher.player.press("\x1b[A")
+      :wait => _ = watcher.player.press("w")
       :stall => watcher.watch(1, 5s)  // As after Ctrl-Z. main.tests stalls the terminal.
       :pause => {
         _ = watcher.player.press("p")
@@ -380,7 +381,7 @@ type Presses = List<(u8, Ticks)> where it.size <= 8
 
 test "the same keys play the same in both kinds of supper" (presses: Presses) {
   set_time_limit(120s)
-  keys = ["\x1b[A", "\x1b[B", "\x1b[C", "\x1b[D", " ", "r", "\r", "\x1b[A\r", "c"]
+  keys = ["\x1b[A", "\x1b[B", "\x1b[C", "\x1b[D", " ", "r", "\r", "\x1b[A\r", "c", "w"]
   games = [true, false].map(is_picky => {
     var player = Player.picky(7)
     player.app.is_picky = is_picky
@@ -411,4 +412,167 @@ test "a picky supper's help keeps the ordinary advice, and adds orders, hot plat
   ] {
     expect picky.contains(line) and not ordinary_text.contains(line)
   }
+}
+
+// One who is past the help with seed 7. Bo's small potato is above the start, and Ada's is below.
+fn Player.at_seed_7(is_picky: Bool = false) -> Player {
+  var player = Player.picky(7)
+  player.app.is_picky = is_picky
+  player
+}
+
+test "w leaves the supper and the screen as five seconds of the clock do" {
+  is_picky = each(true, false)
+  keys = each("\x1b[A ", "r\x1b[D", "\r")
+  var hurried = Player.at_seed_7(is_picky), patient = Player.at_seed_7(is_picky)
+  _ = patient.press(keys)
+  expect hurried.press("{keys}w") == patient.wait(100) and hurried.app == patient.app
+}
+
+test "a probe goes on reading through each w" {
+  var player = Player.at_seed_7()
+  _ = player.press("\x1b[A ")
+  for heat in [15, 23, 37, 55, 73, 90] {
+    expect player.press("w").contains("{heat}° at its heart")
+    expect player.screen().text(7, 28, 6) == "{heat}°"
+  }
+}
+
+test "presses of w that arrive together all count" {
+  var player = Player.at_seed_7()
+  expect player.press("\x1b[A wwwwww").contains("90° at its heart") and player.app.game.ticks == 600
+}
+
+test "w leaves a lowered rake down, and neither rakes nor probes" {
+  var player = Player.at_seed_7()
+  start = player.app.game.stick.spot
+  expect player.press("\x1b[A w\x1b[Brwwwww").contains("The rake is down")
+  expect player.app.game.stick.spot == start
+
+  var untouched = Supper.new(7)
+  wait(edit untouched, 600)
+  expect player.app.game.pit == untouched.pit
+  screen = player.screen()
+  expect [4, 7, 10, 13, 16].map(row => screen.text(row, 4, 54)) == ["", "15°", "", "", ""]
+}
+
+// The words for the layers of the potato at this seat of the last screen, from skin to heart.
+fn Player.layers_at(edit self, seat: Int) -> Text {
+  screen = @screen()
+  List.filled_by(5, depth => screen.text(13 + depth, 16 * seat + 9, 7)).join(" ")
+}
+
+test "a wait ends with the fire, and w doesn't hurry the cutting" {
+  var player = Player.at_seed_7()
+  expect player.press("w".repeat(46)).contains("Still buried")
+  expect player.press("w").contains("THE FIRE IS OUT") and player.app.game.ticks == 4628
+  for ticks in 0..60 {
+    expect player.press("w").count("heart") == ticks / 12
+    _ = player.wait(1)
+  }
+
+  var left_alone = Player.at_seed_7().app
+  while not left_alone.has_counted() { left_alone.tick() }
+  _ = player.press("www")
+  expect player.app == left_alone
+  expect List.filled_by(5, seat => player.layers_at(seat)) == [
+    "fluffy fluffy fluffy raw raw",
+    "burnt burnt burnt burnt burnt",
+    "fluffy raw raw raw raw",
+    "raw raw raw raw raw",
+    "raw raw raw raw raw",
+  ]
+}
+
+test "w does nothing in the help or on a small screen, and isn't kept for later" {
+  var player = Player.beginner()
+  player.app = App.new(7, true, each(true, false))
+  presses = "w".repeat(10)
+  _ = player.press("{presses} p{presses} ")
+  player.session.resize((60, 20))
+  expect player.look().contains("Paused")
+  _ = player.press(presses)
+  player.session.resize((80, 24))
+  _ = player.look()
+  _ = player.press("\x1b[A ")
+  expect player.wait(20).contains("15° at its heart") and player.app.game.ticks == 20
+}
+
+test "w does nothing while time waits for the first toss" {
+  var player = Player.at_seed_7()
+  expect player.press("\x1b[A\rww").contains("time waits")
+  _ = player.press(" ")
+  _ = player.wait(1)
+  expect player.app.game.ticks == 1
+}
+
+test "w passes all five seconds on a walk that needs no more tosses" {
+  var player = Player.new()
+  _ = player.dig_up_adas()
+  for _ in 0..2 {
+    _ = player.wait(28)
+    _ = player.press(" ")
+  }
+
+  var by_clock = copy player.app.game
+  wait(edit by_clock, 100)
+  expect player.press("w").contains("On the plate! Ada") and player.app.game == by_clock
+}
+
+test "on any other walk, w stops a tick before the gauge fills" {
+  var player = Player.new()
+  _ = player.dig_up_adas()
+  expect not player.press(each("w", "www", " w")).contains(full_gauge)
+  expect player.wait(1).contains("OW! TOSS!")
+}
+
+test "w never shortens the warning before a drop" {
+  watcher = watch_walk([:wait, :hold(each(1, 4, 8)), :wait, :wait])
+  expect watcher.player.app.game.place_of(:esme) == :in_dirt and watcher.warnings == 9
+}
+
+// Digs up the potato under the stick, and takes it briskly to its plate.
+fn Player.serve(edit self) {
+  _ = @press("\r")
+  juggle(edit @app.game)
+}
+
+// Calls supper, and returns the screen after the count.
+fn Player.call_supper(edit self) -> Text {
+  _ = @press("c")
+  @wait(60)
+}
+
+test "six presses of w cook Bo's potato right through" {
+  var player = Player.at_seed_7()
+  _ = player.press("\x1b[A wwwwww")
+  player.serve()
+  expect player.call_supper().contains(": 5 of 25.")
+  expect player.layers_at(0) == "fluffy fluffy fluffy fluffy fluffy"
+}
+
+test "w chars a potato to order, and cools it on its plate" {
+  var player = Player.picky(7)
+  _ = player.press("\x1b[A ")
+  expect player.press("w".repeat(8)).contains("It has 0 burnt layers")
+  expect player.press("w").contains("It has 1 burnt layer")
+  expect player.press("w".repeat(7)).contains("It has 2 burnt layers")
+  player.serve()
+
+  (presses, heat, points, said) =
+    each((0, "hot", 10, "Heavenly!"), (11, "hot", 10, "Heavenly!"), (12, "not hot", 8, "Bit cold."))
+  _ = player.press("w".repeat(presses))
+  expect player.screen().friends() == "fluffy, {heat}, crispy, fluffy, crispy"
+  screen = player.call_supper()
+  expect screen.contains("Points: {points} of 50.") and screen.contains(said)
+  expect player.layers_at(0) == "burnt burnt fluffy fluffy fluffy"
+}
+
+test "w cools the palms" {
+  var player = Player.at_seed_7()
+  _ = player.press("\x1b[A wwwwww")
+  player.serve()
+  expect player.app.game.hands.gauge(:left) + player.app.game.hands.gauge(:right) > 0
+  expect player.press("ww\x1b[B\x1b[B\r").contains("Ada's potato")
+  expect player.screen().gauges().map(gauge => gauge.lit) == [0, 0]
 }
