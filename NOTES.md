@@ -56,7 +56,9 @@
   first lift of a sitting until the first toss.
 - Each press of w passes five seconds, even on a walk that reaches its plate in that time. If supper
   ends first, so does the wait, and the cutting starts from the first potato at its usual pace.
-- While time is stopped, and once supper has ended, w does nothing and isn't kept for later.
+- While time is stopped, and once supper has ended, w does nothing and isn't kept for later. For w,
+  a terminal has stopped taking output if one frame takes it half a second or more, and is back 50 ms
+  after that. A press during a shorter delay counts.
 - After the count, n takes the next seed and keeps the kind of supper, and k keeps the seed and
   takes the other kind. Either fire starts at once, without the help. Elsewhere k does nothing.
 - The last screen shows the seed, with "picky" beside it for a picky supper.

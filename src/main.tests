@@ -191,3 +191,40 @@ test "however the terminal stalls, it gets nine frames of warning" (
   Stdin.after(400ms + Duration.from_ms(space), " ")
   expect warnings_before_drop(stalls, 7s + stalls.sum(stall => stall.until - stall.from)) == 9
 }
+
+// Probes Bo's potato, presses w at each of these times, and returns the remark after three seconds.
+// By then the heart is at 15° with no wait, about 18° after one and about 47° after three.
+fn remark_after_waits(presses: [Duration], stalls: List<Stall>) -> Text {
+  run_as_written()
+  Env.arguments = ["--seed", "7"]
+  Env.vars["TERM"] = "xterm-256color"
+  Stdin.after(110ms, " \x1b[A ")
+  for time in presses { Stdin.after(time, "w") }
+  Stdin.after(3s, "q")
+  with Stdout = StallingTerminal { start: Clock.monotonic(), stalls } { expect main() == 0 }
+
+  var pane = tui.Pane.new(80, 24, 0), remark = ""
+  for call in Stdout.write_unbuffered.calls {
+    _ = pane.push(call.args.data)
+    line = Screen.of(pane.frame(0)).text(20)
+    if line.starts_with("Thunk!") { remark = line }
+  }
+
+  remark
+}
+
+test "w isn't kept from a frozen terminal, and works again afterward" {
+  freeze = Stall { from: 1s, until: 1600ms }
+  expect remark_after_waits([1100ms, 1300ms, 1590ms, 1700ms], [freeze]).contains("18° at its heart")
+}
+
+test "each w counts on a terminal that's only slow to take a frame" {
+  hiccup = Stall { from: 1s, until: 1200ms }
+  expect remark_after_waits([1005ms, 1050ms, 1100ms], [hiccup]).contains("47° at its heart")
+}
+
+test "w isn't kept from a terminal that was too small" {
+  Terminal.after(1s, 60, 20)
+  Terminal.after(2s, 80, 24)
+  expect remark_after_waits([1s, 1001ms, 1500ms, 1990ms], []).contains("15° at its heart")
+}

@@ -57,7 +57,7 @@ fn handle_events(edit app: App) {
       if ui.is_pressed(key) { app.act(action) }
     }
 
-    if ui.is_pressed(:char('w')) { app.wait() }
+    if ui.is_pressed(:char('w')) and not display.are_keys_stale() { app.wait() }
     if ui.is_pressed(:char('p')) { app.is_paused = true }
 
     // Time also stops while the terminal hasn't taken the last frame.
