@@ -20,6 +20,7 @@ late. With NO_COLOR it sends far less.
 | Space | Probe. In about a second the stick reads a potato's heart, which is ready near 90°. A potato with no reading yet is marked "?". In bare ash, a number counts the potatoes in the eight patches around. |
 | r | Lower or lift the rake, which drags embers as you move. Ash near 180° cooks well. |
 | Enter | Dig. |
+| w | Wait: five seconds pass at once, as if you had pressed nothing. |
 | c | Call supper now. |
 
 | With a potato | |
@@ -28,6 +29,9 @@ late. With NO_COLOR it sends far less.
 | Up | Blow on the free hand. |
 
 If you toss too soon three times in a row, the walk tells you to hold on longer.
+
+w works on a walk too, but never drops a potato: it stops just before the gauge fills, so that you
+still get the usual time to toss. It does nothing while time stands still, or once supper has ended.
 
 p pauses and shows the help, and q quits. After the count, n lights a new fire for the same kind of
 supper, and k lights the same fire afresh as the other kind, ordinary or picky.

@@ -12,6 +12,7 @@ const advice = [
   ("COOK", "Press r and move to rake embers on or off a potato. Ash near"),
   ("", "180° is just right. Probe again: the heart is ready near 90°."),
   ("", "A lifted potato goes on cooking until it has cooled."),
+  ("", "Press w to wait: five seconds pass at once."),
   ("JUGGLE", "Dig with Enter. You walk only while you hold the potato, so"),
   ("", "hang on, but toss with Space before the palm's gauge fills."),
   ("", "Every catch stings. Up blows on your free hand."),

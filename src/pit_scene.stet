@@ -61,7 +61,13 @@ pub fn draw(edit picture: Picture, game: Supper, has_color: Bool, picky: Orders?
   picture.write(2, 20, remark(game), if game.news is :fumbled(_) { alarm } else { cream })
   if picky is some(orders) { picture.write(2, 21, picky_remark(game, orders)) }
   rake = if game.stick.pose is :raking { "lift the rake" } else { "rake" }
-  picture.write_keys(22, [("Arrows", "move"), ("Space", "probe"), ("r", rake), ("Enter", "dig")])
+  picture.write_keys(22, [
+    ("Arrows", "move"),
+    ("Space", "probe"),
+    ("r", rake),
+    ("Enter", "dig"),
+    ("w", "wait 5 s"),
+  ])
 }
 
 pub fn draw_heading(edit picture: Picture, fire: Pit) {

@@ -576,3 +576,22 @@ test "w cools the palms" {
   expect player.press("ww\x1b[B\x1b[B\r").contains("Ada's potato")
   expect player.screen().gauges().map(gauge => gauge.lit) == [0, 0]
 }
+
+test "the pit offers w, and all its other keys" {
+  var player = Player.at_seed_7(each(true, false))
+  player.app.has_color = each(true, false)
+  (keys, rake) = each(("", "rake"), ("r", "lift the rake"))
+  _ = player.press(keys)
+  expect player.screen().text(22) == "Arrows move   Space probe   r {rake}   Enter dig   w wait 5 s"
+  expect player.screen().text(23) == "c call supper now   p pause and help   q quit"
+}
+
+test "both kinds of help mention w, and fit on one page" {
+  (is_picky, last_line) = each((false, "your free hand."), (true, "The best score is 50."))
+  var player = Player.beginner()
+  player.app = App.new(7, each(true, false), is_picky)
+  expect player.look().contains("Press w to wait: five seconds pass at once.")
+  screen = player.screen()
+  expect screen.text(0).starts_with("H O T") and screen.text(22).ends_with(last_line)
+  expect screen.text(23) == "Space play   q quit"
+}

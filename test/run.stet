@@ -35,6 +35,8 @@ fn main() {
   wait_for(terminal, edit screen, "The rake is down")
   terminal.add("c".bytes)
   wait_for(terminal, edit screen, "0 served, 0 dropped, 5 left in the ashes")
+  terminal.add("n{"w".repeat(200)}".bytes)
+  wait_for(terminal, edit screen, "THE FIRE IS OUT")
   terminal.add("q".bytes)
 
   // Read to the end, since it can't end while the terminal's buffer is full.
