@@ -93,6 +93,10 @@ These hold for every seed and whatever the player does. Time goes in ticks.
 - **Both kinds of supper** start alike from a seed, and every action and tick does the same in both
   to the fire, the potatoes and the hands. That the same keys give the same actions, and that n and
   k start afresh, is only tested.
+- **Waiting.** A wait leaves the supper exactly as 100 ticks of the clock would. It passes fewer only
+  if the gauge under a held potato is full, or would be after one more tick. It never fills that
+  gauge, uses up any of the time to toss, drops a potato or hurries the cutting. It does nothing
+  while time waits for the first toss, or once supper has ended.
 
 The proofs stop at the rules. They say nothing of the screen, the keys or the clock, and they take
 as given the numbers that tune the game, such as how much cooking counts as fluffy or burnt.
@@ -112,6 +116,8 @@ as given the numbers that tune the game, such as how much cooking counts as fluf
 - **The advice** after three hasty tosses, and when it goes.
 - **That moving, raking and blowing take effect,** and the numbers of lumps.
 - **The keys, the clock and the seed,** and that time stops when it should.
+- **That each press of w is one wait,** except in the help or on a terminal that's too small or
+  frozen, and that those presses aren't kept for later.
 - **The tuning.** How fast heat spreads and potatoes cook, how far each plate is, that a person's
   reflexes are enough, and that careful play beats blind digging.
 

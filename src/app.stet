@@ -1,4 +1,6 @@
 // The state of the whole program, around the supper that's being played.
+import ./friends { friend_count }
+import ./hands { gauge_cells }
 import ./orders { Orders }
 import ./supper { Action, Supper, ticks_per_second }
 import ./table_scene { ticks_to_cut_all }
@@ -33,17 +35,53 @@ pub fn App.act(edit self, action: Action) {
 pub fn App.awaits_first_toss(self) -> Bool { @game.hands.walk is not none and not @has_ever_tossed }
 
 pub fn App.tick(edit self) {
+  // The clock takes the same step that a wait repeats.
+  claim @game == if (old self).awaits_first_toss() { old @game } else { after_tick(old @game) }
+
   if @awaits_first_toss() { return }
   if @game.is_over { @ticks_since_supper += 1 } else { @game.tick() }
+}
+
+fn after_tick(take game: Supper) -> Supper {
+  game.tick()
+  game
+}
+
+// The supper as the clock would leave it after this many ticks.
+spec fn after_ticks(game: Supper, ticks: Int) -> Supper {
+  if ticks <= 0 { game } else { after_tick(after_ticks(game, ticks - 1)) }
+}
+
+spec fn is_gauge_full(game: Supper) -> Bool {
+  game.hands.walk is some(walk) and walk.is_held() and game.hands.gauge(walk.side) == gauge_cells
 }
 
 // Lets five seconds of supper pass at once. Filling the gauge under a potato, and the warning that
 // follows, are left to the clock, since the player has to see them before a drop.
 pub fn App.wait(edit self) {
+  // Only the supper changes, so the cutting isn't hurried.
+  claim self == App { ..old self, game: @game }
+  claim if old @game.is_over or (old self).awaits_first_toss() { self == old self }
+
+  // It does what a hundred ticks of the clock do, and stops short only for a full gauge.
+  claim if old @game.hands.walk is none { @game == after_ticks(old @game, 100) }
+  claim (old self).awaits_first_toss() or is_gauge_full(old @game) or any ticks in 0..=100 {
+    @game == after_ticks(old @game, ticks) and (ticks == 100 or is_gauge_full(after_tick(@game)))
+  }
+
+  // It never drops a potato, or uses up any of the warning before a drop.
+  claim every i in 0..friend_count {
+    if @game.places[i] is :in_dirt { (old @game).places[i] is :in_dirt }
+  }
+
+  claim if is_gauge_full(old @game) or is_gauge_full(@game) { self == old self }
+
   if @awaits_first_toss() or @game.hands.must_toss() { return }
-  for _ in 0..ticks_per_wait {
-    var next = @game
-    next.tick()
+  for ticks in 0..ticks_per_wait {
+    invariant @game == after_ticks(old @game, ticks)
+    invariant if old @game.hands.walk is none { @game.hands.walk is none }
+
+    next = after_tick(@game)
     if next.hands.must_toss() { return }
     @game = next
   }
