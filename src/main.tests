@@ -223,8 +223,11 @@ test "each w counts on a terminal that's only slow to take a frame" {
   expect remark_after_waits([1005ms, 1050ms, 1100ms], [hiccup]).contains("47° at its heart")
 }
 
-test "w isn't kept from a terminal that was too small" {
-  Terminal.after(1s, 60, 20)
+// The signal that announces a new size can come after a key that's pressed at that size.
+test "w isn't kept from a terminal that was too small, and works again afterward" {
+  Terminal.after(1020ms, 60, 20)
+  Signals.after(each(1020ms, 1030ms), :winch)
   Terminal.after(2s, 80, 24)
-  expect remark_after_waits([1s, 1001ms, 1500ms, 1990ms], []).contains("15° at its heart")
+  Signals.after(2s, :winch)
+  expect remark_after_waits([1025ms, 1500ms, 1990ms, 2100ms], []).contains("17° at its heart")
 }

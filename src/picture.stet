@@ -5,6 +5,8 @@ pub const screen_columns = 80
 pub const screen_rows = 24
 const pixel_rows = screen_rows * 2
 
+pub fn fits(size: (Int, Int)) -> Bool { size.0 >= screen_columns and size.1 >= screen_rows }
+
 // A color, as 0xRRGGBB.
 pub type Rgb = Int where 0 <= it <= 0xffffff
 

@@ -34,7 +34,7 @@ pub fn show(edit app: App) {
   if ui.is_pressed(:char('q')) { ui.quit() }
   ui.with_size((columns, rows) => {
     // Time stops on a screen that's too small, since a gauge could fill out of sight.
-    if columns < screen_columns or rows < screen_rows {
+    if not picture.fits((columns, rows)) {
       return ui.text(
         "Paused. Supper needs {screen_columns} columns and {screen_rows} rows. q quits."
       )
@@ -57,7 +57,7 @@ fn handle_events(edit app: App) {
       if ui.is_pressed(key) { app.act(action) }
     }
 
-    if ui.is_pressed(:char('w')) and not display.are_keys_stale() { app.wait() }
+    if ui.is_pressed(:char('w')) and not display.were_keys_blind() { app.wait() }
     if ui.is_pressed(:char('p')) { app.is_paused = true }
 
     // Time also stops while the terminal hasn't taken the last frame.
