@@ -56,7 +56,7 @@ A potato on a plate earns 1 point for each rested layer that's as ordered, 3 mor
 and 2 more if it's hot. Any other earns nothing. The score is out of 50.
 
 ## What's proved
-These hold for every seed and whatever the player does. Time goes in ticks.
+These hold for every seed and whatever the player does. Time goes in ticks, twenty to a second.
 
 - **Cooking.** On every tick, each layer cooks by its own heat, until it's charcoal. It doesn't cook
   below 70°, and more heat never cooks it slower. Cooking never reverses.
@@ -68,17 +68,20 @@ These hold for every seed and whatever the player does. Time goes in ticks.
   rake leaves and the one that it enters. Digging lets half the heat out of one patch.
 - **Where potatoes go.** Each starts in a patch of its own, and stays there until that patch is dug.
   Digging there with free hands always lifts it. One on a plate or in the dirt stays there.
-- **The stick.** Every probe uncovers its patch at once, and nothing else does. The stick closes in
-  on the potato's heart, or on the ash if there's no potato. A buried potato's reading is taken just
-  when the stick is in it and within 2° of its heart, and otherwise stays as it was.
-- **Palms.** A palm is heated by the skin of the potato that it holds, and stung by a catch. Left
-  empty, it cools more slowly than it heats. Its gauge is its heat, rounded down.
+- **The stick.** Every probe uncovers its patch at once, and nothing else does. While it probes,
+  the stick's heat closes in on that of the potato's heart, or of the ash if there's no potato. A
+  buried potato gets a new reading whenever the stick is in it and within 2° of its heart, and at no
+  other time.
+- **Palms.** A palm is heated by the skin of the potato that it holds, and stung by a catch. An
+  empty palm cools by itself, but more slowly than any potato heats it. Its gauge is its heat,
+  rounded down.
 - **Drops.** A potato is dropped only by the hand that holds it, after that hand's gauge has been
   full for eight ticks. Until then the player can always toss it, which starts that count again.
+  That the player gets to see the full gauge isn't proved.
 - **Plates.** A potato reaches a plate only after the player has tossed it, and after all the steps
   to its owner's plate, at one step a tick at most.
-- **The end.** Supper ends just when the hands are empty and the player calls it, the embers are
-  gone or no potato is left buried. After that nothing changes.
+- **The end.** Supper never ends during a walk. Otherwise it ends when the player calls it, the
+  embers are gone or no potato is left buried, and for no other reason. After that nothing changes.
 - **Resting.** However supper ends, each potato on a plate or in the dirt first cools in the night
   air, by the rules above, until no layer is hot enough to cook. That always finishes. Once a potato
   is lifted, neither time nor the player changes how it cuts open. A buried one gets no rest.
@@ -86,17 +89,17 @@ These hold for every seed and whatever the player does. Time goes in ticks.
   is the number of fluffy layers on plates.
 - **Orders.** With each next seed, everyone takes the following friend's order, and Esme takes
   Ada's. Seeds five apart have the same orders.
-- **Hot plates.** Until supper ends, a plate is hot just while its potato's heart is at 80° or more.
-  However supper ends, each plate then stays as hot or not as it was before any resting.
+- **Hot plates.** Until supper ends, a plate is hot if its potato's heart is at 80° or more, and
+  otherwise isn't. However supper ends, resting doesn't change which plates count as hot.
 - **Picky points.** The score is the sum of the five friends' points. Each follows the rule above,
   from only that friend's order, their own rested potato, its place and whether it was hot.
 - **Both kinds of supper** start alike from a seed, and every action and tick does the same in both
   to the fire, the potatoes and the hands. That the same keys give the same actions, and that n and
   k start afresh, is only tested.
-- **Waiting.** A wait leaves the supper exactly as 100 ticks of the clock would. It passes fewer only
-  if the gauge under a held potato is full, or would be after one more tick. It never fills that
-  gauge, uses up any of the time to toss, drops a potato or hurries the cutting. It does nothing
-  while time waits for the first toss, or once supper has ended.
+- **Waiting.** A wait does nothing while time waits for the first toss, or once supper has ended.
+  Otherwise it leaves the supper exactly as five seconds of the clock would, except that it stops
+  early if the gauge under a held potato is full, or would be after one more tick. It never fills
+  that gauge, uses up any of the time to toss, drops a potato or hurries the cutting.
 
 The proofs stop at the rules. They say nothing of the screen, the keys or the clock, and they take
 as given the numbers that tune the game, such as how much cooking counts as fluffy or burnt.
