@@ -46,3 +46,49 @@ All on the built program in a pty, except for the last item.
 - In a test: every order can be met for every size of potato, in steady ash at 180°, 220° and 260°,
   with about 10 s or more in which to lift it. One lifted at 90° is all fluffy. Left alone, the
   fires of seeds 0 to 99 last from 196 to 232 s.
+
+## 2027-01-07, a second review, at 75905ae
+The code is the same as above, so that bug is still open.
+
+### Bug: in 256 colors, ash that's right for cooking is as gray as cool ash
+**Input.** Run `env -u COLORTERM TERM=xterm-256color tmp/main --seed 7` at 80 by 24. Press Space,
+and then w twelve times. Look at these patches, and then probe each for its heat. I saw the same in
+a bare pty and in tmux.
+
+| Patch, from the start | The stick reads | Its 36 pixels |
+|-|-|-|
+| one left, two down | 195° | 19 of #303030, 14 of #3a3a3a, and 3 embers |
+| one left, one down | 116° | 24 of #303030, and 12 of #3a3a3a |
+| three left, two down | 63° | 36 of #303030 |
+
+**The right answer.** Ash near 180°, where the help sends the player, looks hotter than cool ash.
+README.md says that the pit shows heat, and that the game "looks best with 256 colors or more". The
+owner had this same gap mended for terminals without colors (the ticket in f7e69c4). On the same
+screen, true color gives the first patch a red glow, and NO_COLOR shades it ░ and leaves the other
+two blank.
+
+**What it did.** All three have the same one or two dark grays. Eight patches were between 175° and
+197°, and none had any red in its ash. But for five pixels at most, all the red ash was in the four
+patches at 223° or more, which burns a skin. So the glow points to ash that's too hot, and the pit
+says less than it does with no colors at all. The stick still reads true, and embers still show.
+
+### For the owner to decide
+- **In color too, a frozen terminal can shorten the warning,** by the two or three frames that the
+  pty holds. Frozen for 4 s with the gauge at 19 of 20, it showed the full gauge for 0.35 to 0.39 s
+  afterward, in place of 0.45 s. No potato fell unseen in 16 such freezes, at gauges from 3 to 20,
+  in true color and in 256 colors.
+
+### Tried, and found right
+All on the built program in a pty.
+- The ticket's cases 4 to 7. The first w after a frozen terminal counts.
+- From the picky ticket (3d7f29b): a plate that turns hot and cools again, a raw one, an all-burnt
+  one and a dropped one, with their points and comments.
+- The fire dying during a walk. Digging each patch twice, and dropping all five. A pause and stray
+  keys during the cutting, and n and k twice over.
+- The clock: 20 s cooks Bo's potato just as four presses of w do, also with a key repeating 30 or
+  200 times a second, and at 300 by 90.
+- Under a shell: Ctrl-Z and then bg, and a terminal that shrinks or grows while the game is
+  suspended. A terminal that's closed in each scene, four signals during a walk, and pipes in and out.
+- A paste, a mouse report, a terminal's reply, function keys, Alt, Esc and text that isn't ASCII.
+- Thirteen mixes of TERM, COLORTERM, NO_COLOR and LANG each draw the pit in colors or in shades.
+  In 256 colors, raw, fluffy and burnt flesh look different.
