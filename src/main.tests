@@ -1,4 +1,5 @@
 // These tests run the real main on a fake terminal. Time is simulated, so waiting takes no time.
+import sim
 import sockets { FakeSignals }
 import system { FakeEnv, FakeLog, FakeStdin, FakeStdout }
 import tasks
@@ -6,6 +7,7 @@ import unix { FakeTerminal }
 import extra/tui
 import ./pit { Spot }
 import ./screens { Screen }
+import ./terminals { Far, FarEnd, Link, Setup, Sight, Stall }
 
 with Env = FakeEnv.new(),
   Log = FakeLog.new(),
@@ -124,8 +126,7 @@ test "without colors, hot ash, cooler ash, embers and stones all look different"
   expect not hot.union(cool).union(stones).has_all(heap)
 }
 
-// A terminal that takes no output between these two times, as when it's frozen or its link is down.
-data Stall { from: Duration, until: Duration }
+// A terminal that takes no output during its stalls, and never answers.
 type StallingTerminal { start: MonotonicTime, stalls: List<Stall> }
 
 StallingTerminal is Stdout {
@@ -230,4 +231,72 @@ test "w isn't kept from a terminal that was too small, and works again afterward
   Terminal.after(2s, 80, 24)
   Signals.after(2s, :winch)
   expect remark_after_waits([1025ms, 1500ms, 1990ms, 2100ms], []).contains("17° at its heart")
+}
+
+table Kind   | term: Str        | setting: Str? {
+  no_color   | "xterm-256color" | "NO_COLOR"
+  xterm      | "xterm"          | none
+  ansi256    | "xterm-256color" | none
+  true_color | "xterm-256color" | "COLORTERM"
+}
+
+// What the player saw, and how much of the supper passed.
+data Record { sights: List<Sight>, supper_time: Duration }
+
+// Plays seed 7 on this terminal. Space closes the help at 100 ms, and q comes at `end`.
+fn play(kind: Kind, setup: Setup, keys: [(Duration, Str)], end: Duration) -> Record {
+  run_as_written()
+  sim.set_max_delay(0ms)
+  Env.vars["TERM"] = kind.term
+  if kind.setting is some(name) { Env.vars[name] = "truecolor" }
+  var app = App.new(7, kind is :ansi256 | :true_color)
+  with Far = FarEnd.new(setup), Stdin = Link {}, Stdout = Link {} {
+    Far.press(100ms, " ")
+    for (time, pressed) in keys { Far.press(time, pressed) }
+    Far.press(end, "q")
+    expect run_on_screen(edit app) is :quit and Log.lines.is_empty()
+    Record { sights: Far.seen(), supper_time: 50ms * app.game.ticks }
+  }
+}
+
+const probe_bos = "\x1b[A "
+const lift_bos_and_toss = "\x1b[A\r "
+
+fn frozen(from: Duration, length: Duration) -> Setup {
+  Setup { stalls: [Stall { from, until: from + length }] }
+}
+
+fn sight_at(record: Record, time: Duration) -> Sight {
+  record.sights.last_where(sight => sight.at <= time) else panic("nothing was shown yet")
+}
+
+fn heart_at(record: Record, time: Duration) -> Int {
+  word = sight_at(record, time).line.words().get(4) else panic("there's no remark")
+  word.trim_suffix("°").to_int() else panic("the remark gives no heat")
+}
+
+// When the player first saw a full gauge under the potato, and then its drop.
+fn warning_and_drop(record: Record) -> (Duration, Duration) {
+  warning = record.sights.first_where(sight => sight.is_warning()) else panic("no gauge filled")
+  drop = record.sights.first_where(sight => sight.is_drop()) else panic("nothing was dropped")
+  (warning.at, drop.at)
+}
+
+test "without colors, a potato stays in the hand through a freeze" {
+  record = play(each(:no_color, :xterm), frozen(1710ms, 5s), [(210ms, lift_bos_and_toss)], 9s)
+  expect sight_at(record, 1710ms).lit == 10 and 10 <= sight_at(record, 6750ms).lit < 20
+  (warning, drop) = warning_and_drop(record)
+  expect drop - warning == 450ms
+}
+
+test "without colors, a potato doesn't cook through a freeze" {
+  record = play(:no_color, frozen(1210ms, 30s), [(210ms, probe_bos)], 32s)
+  expect heart_at(record, 31.5s) < 20
+}
+
+test "without colors, w isn't kept from a freeze, and works again afterward" {
+  var keys: List<(Duration, Str)> = [(210ms, probe_bos), (6210ms, "wwwwww")]
+  for press in 0..6 { keys.push((3300ms + 300ms * press, "w")) }
+  record = play(:no_color, frozen(1210ms, 4s), keys, 7s)
+  expect heart_at(record, 6200ms) < 20 and heart_at(record, 6500ms) >= 90
 }

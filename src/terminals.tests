@@ -1,0 +1,112 @@
+// A terminal that can freeze, at the end of a link that takes time, for the tests to share.
+import tasks
+import extra/tui
+import ./screens { Screen }
+
+// The terminal shows nothing new and sends nothing between these two times.
+pub data Stall { from: Duration, until: Duration }
+
+pub data Setup {
+  stalls: List<Stall> = [],
+  // How long the link takes each way.
+  delay: Duration = 0s,
+  // A terminal answers what it's asked, but a bare pseudo-terminal doesn't.
+  answers: Bool = true,
+  // How many bytes can be written during a stall before a write has to wait.
+  buffer_size: Int = 12_000,
+}
+
+// What the player sees from this time on. `lit` is the cells of the fuller gauge.
+pub data Sight { at: Duration, line: Text, lit: Int }
+
+pub fn Sight.is_warning(self) -> Bool { @lit == 20 and @line.contains("OW! TOSS!") }
+pub fn Sight.is_drop(self) -> Bool { @line.ends_with("rolls away into the dirt.") }
+
+const sent = tasks.Notify.new()
+
+pub shared port Far = FarEnd { now, show, press, next_input_at, take_input, seen }
+
+pub type FarEnd {
+  setup: Setup,
+  start: MonotonicTime,
+  pane: tui.Pane = tui.Pane.new(80, 24, 0),
+  buffered: Int = 0,
+  input: List<(Duration, List<u8>)> = [],
+  sights: List<Sight> = [],
+}
+
+pub fn FarEnd.new(setup: Setup) -> FarEnd { FarEnd { setup, start: Clock.monotonic() } }
+fn FarEnd.now(self) -> Duration { Clock.monotonic() - @start }
+
+// When the terminal gets around to something that happens at this time.
+fn FarEnd.thawed(self, time: Duration) -> Duration {
+  var at = time
+  for stall in @setup.stalls {
+    if stall.from <= at < stall.until { at = stall.until }
+  }
+
+  at
+}
+
+// Returns how long the write has to wait.
+fn FarEnd.show(edit self, bytes: [u8]) -> Duration {
+  arrival = @now() + @setup.delay
+  at = @thawed(arrival)
+  answer = @pane.push(bytes)
+  if @setup.answers and not answer.is_empty() { @send(at, answer) }
+
+  screen = Screen.of(@pane.frame(0))
+  lit = screen.gauges().map(gauge => gauge.lit).max() else 0
+  @sights.push(Sight { at, line: screen.text(20), lit })
+
+  @buffered = if at == arrival { 0 } else { @buffered + bytes.size }
+  if @buffered > @setup.buffer_size { at - arrival } else { 0s }
+}
+
+// Keys from a stall come just after the answers, as they can in tmux.
+fn FarEnd.press(edit self, time: Duration, keys: Str) {
+  at = @thawed(time)
+  @send(if at == time { at } else { at + 2ms }, keys)
+}
+
+fn FarEnd.send(edit self, time: Duration, text: Str) {
+  @input.push((time + @setup.delay, copy text.bytes))
+  @input.sort_by(piece => piece.0)
+  sent.wake_all()
+}
+
+fn FarEnd.next_input_at(self) -> Duration { @input.first()?.0 else forever }
+
+fn FarEnd.take_input(edit self, max_bytes: Int) -> List<u8> {
+  var (at, bytes) = @input.remove(0)
+  if bytes.size > max_bytes { @input.insert(0, (at, bytes.split_off(max_bytes))) }
+  bytes
+}
+
+fn FarEnd.seen(self) -> List<Sight> { @sights }
+
+// The program's end of the link to Far.
+pub data Link {}
+
+pub Link is Stdout {
+  forward write, flush
+
+  fn write_unbuffered(self, bytes: [u8], _more_ms: Int) -> Stdout.write_unbuffered {
+    wait = Far.show(bytes)
+    if wait > 0s { _ = tasks.sleep(wait) }
+    :done
+  }
+}
+
+pub Link is Stdin {
+  forward read_into, open_file, stat_file
+
+  fn read(self, max_bytes: Int) -> Stdin.read {
+    while Far.next_input_at() > Far.now() {
+      _ = sent.wait(Far.next_input_at() - Far.now())
+      if tasks.is_canceled() { return :canceled }
+    }
+
+    :ok(Far.take_input(max_bytes))
+  }
+}
