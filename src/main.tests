@@ -300,3 +300,40 @@ test "without colors, w isn't kept from a freeze, and works again afterward" {
   record = play(:no_color, frozen(1210ms, 4s), keys, 7s)
   expect heart_at(record, 6200ms) < 20 and heart_at(record, 6500ms) >= 90
 }
+
+type LinkDelay = Int where 0 <= it <= 100
+type Outages = List<(Millis, Millis)> where 1 <= it.size <= 2
+
+// Each outage is a time of play and then a freeze, with w pressed all through its later part.
+test "at most a second of supper passes in any freeze, on any terminal that answers" (
+  kind: Kind,
+  outages: Outages,
+  delay: LinkDelay,
+  buffer_size: u16,
+  is_walking: Bool,
+) {
+  set_time_limit(120s)
+  var keys: List<(Duration, Str)> = [
+    (210ms, if is_walking { lift_bos_and_toss } else { probe_bos }),
+  ]
+  var stalls = List<Stall>(), time = 400ms, most = 1s
+  for (before, length) in outages {
+    from = time + 400ms + Duration.from_ms(before / 4)
+    until = from + Duration.from_ms(length)
+    stalls.push(Stall { from, until })
+    for ms in 1000..length by 250 { keys.push((from + Duration.from_ms(ms), "w")) }
+    most += from - time + min(until - from, 1s)
+    time = until
+  }
+
+  setup = Setup { stalls, delay: Duration.from_ms(delay), buffer_size: Int(buffer_size) }
+  expect play(kind, setup, keys, time + 700ms).supper_time <= most
+}
+
+// The other side of that rule: stopping time must cost nothing where there's no freeze.
+test "supper keeps its pace on a terminal that's silent, or far away" {
+  kind = each(Kind.no_color, :ansi256)
+  setup = each(Setup {}, Setup { answers: false }, Setup { delay: 100ms }, Setup { delay: 400ms })
+  record = play(kind, setup, [(210ms, probe_bos), (2510ms, "wwwww")], 5110ms)
+  expect record.supper_time == 30s and heart_at(record, 6s) == 90
+}
