@@ -52,13 +52,16 @@
   hasty toss in a row, the walk advises holding on longer, until five steps pass without a toss or
   the walk ends. A key that's pressed while the potato is in the air isn't a toss.
 - After blowing, the player needs 1.5 s to breathe in.
-- Time stops during the help, on a terminal that's too small or isn't taking output, and from the
-  first lift of a sitting until the first toss.
+- Time stops during the help, on a terminal that's too small, frozen or isn't taking output, and
+  from the first lift of a sitting until the first toss.
+- A terminal is frozen while an answer is half a second later than its quickest, or once one frame
+  has taken it half a second or more. One that has never answered isn't waited for.
+- Before it quits or suspends, the game waits for the answers that are on their way, unless the
+  terminal is frozen. Keys that come before those answers are lost.
 - Each press of w passes five seconds, even on a walk that reaches its plate in that time. If supper
   ends first, so does the wait, and the cutting starts from the first potato at its usual pace.
 - While time is stopped, and once supper has ended, w does nothing and isn't kept for later. For w,
-  a terminal has stopped taking output if one frame takes it half a second or more, and is back 50 ms
-  after that. A press during a shorter delay counts.
+  a frozen terminal is back 50 ms after it has caught up. A press during a shorter delay counts.
 - After the count, n takes the next seed and keeps the kind of supper, and k keeps the seed and
   takes the other kind. Either fire starts at once, without the help. Elsewhere k does nothing.
 - The last screen shows the seed, with "picky" beside it for a picky supper.

@@ -130,5 +130,5 @@ The arithmetic and indexes outside the rules, as in the drawing code, are checke
 In src/, the rules are in potato, pit, hands, supper, orders and tally, and use no ports. A Supper
 doesn't know which kind it is: app does, and has the orders for the scenes and the count. The
 `_scene` files each draw a screen on a picture, view has the keys, and display tells whether the
-terminal is keeping up. screens.tests reads a drawn frame back, so that a test can check what a
-player would see.
+terminal is keeping up, with the help of questions. screens.tests reads a drawn frame back, so that
+a test can check what a player would see, and terminals.tests has a terminal that can freeze.

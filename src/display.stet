@@ -1,46 +1,123 @@
-// Tells whether the terminal is keeping up. term_ui's timers wait only half a second for one that
-// has stopped taking output, and then run on without sending it their frames. It reads no keys
-// meanwhile, so those come all together once the terminal is back.
+// Tells whether the terminal is keeping up, from how soon it answers questions and takes frames.
+// term_ui's timers wait only half a second for one that has stopped taking output, and then run on
+// without sending it their frames. Keys that are pressed on a frozen terminal come all together
+// once it's back.
 import screen_io { ScreenIo }
+import tasks
+import extra/tui { InputParser }
 import ./picture
-
-// A terminal that takes this long over one frame was frozen, and not just slow.
-const shortest_freeze = 500ms
+import ./questions { Questions, shortest_freeze }
 
 // Keys that are waiting are read at once, so none is left after this much time spent in reads.
 const time_to_read_backlog = 50ms
 
-shared port Output = Draws { begin, end, is_pending, note_read, were_keys_blind }
-default Output = Draws {}
+// An answer is far shorter than this.
+const max_sequence_bytes = 256
 
-type Draws { pending: Int = 0, backlog_time_left: Duration = 0s, had_room: Bool = true }
+// Woken when the next question may be due at another time.
+const rescheduled = tasks.Notify.new()
 
-fn Draws.begin(edit self) { @pending += 1 }
+shared port Output = Watch {
+  begin,
+  end,
+  note_read,
+  set_away,
+  question_due,
+  ask,
+  answers_expected_by,
+  is_behind,
+  were_keys_blind,
+}
 
-fn Draws.end(edit self, took: Duration) {
+default Output = Watch {}
+
+type Watch {
+  pending: Int = 0,
+  backlog_time_left: Duration = 0s,
+  had_room: Bool = true,
+  questions: Questions = Questions.new(),
+  input: InputParser = InputParser.new(max_sequence_bytes),
+  // Whether the terminal is being handed back to the shell.
+  is_away: Bool = false,
+}
+
+fn Watch.begin(edit self) { @pending += 1 }
+
+fn Watch.end(edit self, took: Duration) {
   @pending -= 1
   if took >= shortest_freeze { @backlog_time_left = time_to_read_backlog }
 }
 
-fn Draws.is_pending(self) -> Bool { @pending > 0 }
-fn Draws.were_keys_blind(self) -> Bool { @backlog_time_left > 0s or not @had_room }
-
-fn Draws.note_read(edit self, took: Duration, has_room: Bool) {
-  if @backlog_time_left > 0s { @backlog_time_left -= took }
+fn Watch.note_read(
+  edit self,
+  bytes: [u8],
+  start: MonotonicTime,
+  now: MonotonicTime,
+  has_room: Bool,
+) {
+  if @backlog_time_left > 0s { @backlog_time_left -= now - start }
+  if @questions.is_frozen(now) { @backlog_time_left = time_to_read_backlog }
   @had_room = has_room
+
+  @input.push(bytes)
+  while @input.next_without_alt() is some(event) {
+    if event is :answer(column, row) { @questions.note_answer((column, row), now) }
+  }
+
+  rescheduled.wake_all()
 }
 
-// Whether a frame that was drawn through a WatchedScreen is still waiting for the terminal.
-pub fn is_behind() -> Bool { Output.is_pending() }
+fn Watch.set_away(edit self, is_away: Bool) {
+  @is_away = is_away
+  rescheduled.wake_all()
+}
+
+fn Watch.question_due(self) -> MonotonicTime {
+  if @is_away { MonotonicTime.distant_future() } else { @questions.next_due }
+}
+
+fn Watch.ask(edit self, now: MonotonicTime) -> Text { @questions.ask(now) }
+fn Watch.answers_expected_by(self) -> MonotonicTime? { @questions.answers_expected_by() }
+fn Watch.is_behind(self, now: MonotonicTime) -> Bool { @pending > 0 or @questions.is_frozen(now) }
+fn Watch.were_keys_blind(self) -> Bool { @backlog_time_left > 0s or not @had_room }
+
+// Whether the terminal is frozen, or a frame is still waiting for it.
+pub fn is_behind() -> Bool { Output.is_behind(Clock.monotonic()) }
 
 // Whether the latest keys were pressed on a terminal that was frozen, or too small for the game.
 // The view itself learns of a new size only after a key that comes with it.
 pub fn were_keys_blind() -> Bool { Output.were_keys_blind() }
 
+// Runs until it's canceled. A WatchedScreen hears the answers.
+pub fn keep_asking() {
+  while not tasks.is_canceled() {
+    now = Clock.monotonic()
+    due = Output.question_due()
+    if now < due { _ = rescheduled.wait(due - now) } else { _ = ScreenIo.draw(Output.ask(now)) }
+  }
+}
+
+// Reads the answers that are still on their way, which would otherwise be typed at the shell.
+pub fn collect_answers() {
+  while Output.answers_expected_by() is some(deadline) {
+    // It takes a byte at a time, so as to leave the shell whatever is typed after them.
+    input = tasks.limit_waits(deadline - Clock.monotonic(), () => watched_read(1))
+    if input is not :bytes(_) { return }
+  }
+}
+
+fn watched_read(max_bytes: Size) -> ScreenIo.read {
+  start = Clock.monotonic()
+  input = ScreenIo.read(max_bytes)
+  bytes: [u8] = if input is :bytes(read) { read } else { [] }
+  Output.note_read(bytes, start, Clock.monotonic(), picture.fits(ScreenIo.size()))
+  input
+}
+
 pub data WatchedScreen {}
 
 pub WatchedScreen is ScreenIo {
-  forward size, palette, is_full_screen, hold, release, write, wait_for_resize, suspend
+  forward size, palette, is_full_screen, hold, release, write, wait_for_resize
 
   fn draw(self, text: Str) -> ScreenIo.draw {
     start = Clock.monotonic()
@@ -50,10 +127,13 @@ pub WatchedScreen is ScreenIo {
     drawn
   }
 
-  fn read(self, max_bytes: Size) -> ScreenIo.read {
-    start = Clock.monotonic()
-    input = ScreenIo.read(max_bytes)
-    Output.note_read(Clock.monotonic() - start, picture.fits(ScreenIo.size()))
-    input
+  fn read(self, max_bytes: Size) -> ScreenIo.read { watched_read(max_bytes) }
+
+  fn suspend(self) -> ScreenIo.suspend {
+    Output.set_away(true)
+    collect_answers()
+    resumed = ScreenIo.suspend()
+    Output.set_away(false)
+    resumed
   }
 }

@@ -2,6 +2,7 @@
 import cli
 import io
 import screen_io { ScreenIo }
+import tasks
 import terminal
 import extra/term_ui as ui
 import ./app { App }
@@ -19,15 +20,23 @@ Options is cli.Cli { seed as "--seed N" }
 // How long the program has to finish after a signal such as SIGTERM.
 const time_to_stop = 5s
 
+fn run_view(edit app: App) -> ui.Ending {
+  with ScreenIo = WatchedScreen {} {
+    ui.run(
+      edit app,
+      ui.Options { uses_mouse: false },
+      (edit draft, edit provider) => with ui.View = edit provider { view.show(edit draft) },
+    )
+  }
+}
+
 // Takes over the terminal, runs the view until it ends, and then puts the terminal back.
 fn run_on_screen(edit app: App) -> ui.Ending {
   (ending, received) = terminal.full_screen(time_to_stop, screen => {
-    with ScreenIo = screen.io(), ScreenIo = WatchedScreen {} {
-      ui.run(
-        edit app,
-        ui.Options { uses_mouse: false },
-        (edit draft, edit provider) => with ui.View = edit provider { view.show(edit draft) },
-      )
+    with ScreenIo = screen.io() {
+      outcome = tasks.cancel_when(() => run_view(edit app), display.keep_asking)
+      as_cleanup(display.collect_answers)
+      outcome
     }
   })
 

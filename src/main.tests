@@ -157,6 +157,7 @@ fn warnings_before_drop(stalls: List<Stall>, time_to_quit: Duration) -> Int? {
 
   var pane = tui.Pane.new(80, 24, 0), warnings = 0
   for call in Stdout.write_unbuffered.calls {
+    if call.args.data.ends_with("\x1b[6n") { continue }  // A question isn't a frame.
     _ = pane.push(call.args.data)
     screen = Screen.of(pane.frame(0))
     if screen.text(18).ends_with("Esme  dropped") { return warnings }
@@ -240,8 +241,8 @@ table Kind   | term: Str        | setting: Str? {
   true_color | "xterm-256color" | "COLORTERM"
 }
 
-// What the player saw, and how much of the supper passed.
-data Record { sights: List<Sight>, supper_time: Duration }
+// What the player saw, how much of the supper passed, and what was left for the shell to read.
+data Record { sights: List<Sight>, supper_time: Duration, unread: List<u8> }
 
 // Plays seed 7 on this terminal. Space closes the help at 100 ms, and q comes at `end`.
 fn play(kind: Kind, setup: Setup, keys: [(Duration, Str)], end: Duration) -> Record {
@@ -255,7 +256,7 @@ fn play(kind: Kind, setup: Setup, keys: [(Duration, Str)], end: Duration) -> Rec
     for (time, pressed) in keys { Far.press(time, pressed) }
     Far.press(end, "q")
     expect run_on_screen(edit app) is :quit and Log.lines.is_empty()
-    Record { sights: Far.seen(), supper_time: 50ms * app.game.ticks }
+    Record { sights: Far.seen(), supper_time: 50ms * app.game.ticks, unread: Far.unread() }
   }
 }
 
@@ -336,4 +337,9 @@ test "supper keeps its pace on a terminal that's silent, or far away" {
   setup = each(Setup {}, Setup { answers: false }, Setup { delay: 100ms }, Setup { delay: 400ms })
   record = play(kind, setup, [(210ms, probe_bos), (2510ms, "wwwww")], 5110ms)
   expect record.supper_time == 30s and heart_at(record, 6s) == 90
+}
+
+test "no answer is left to be typed at the shell, however soon the player quits" {
+  setup = Setup { delay: each(5ms, 100ms, 200ms) }
+  expect play(:no_color, setup, [], 110ms + 45ms * each(0..20)).unread.is_empty()
 }

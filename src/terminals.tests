@@ -24,7 +24,7 @@ pub fn Sight.is_drop(self) -> Bool { @line.ends_with("rolls away into the dirt."
 
 const sent = tasks.Notify.new()
 
-pub shared port Far = FarEnd { now, show, press, next_input_at, take_input, seen }
+pub shared port Far = FarEnd { now, show, press, next_input_at, take_input, seen, unread }
 
 pub type FarEnd {
   setup: Setup,
@@ -84,6 +84,7 @@ fn FarEnd.take_input(edit self, max_bytes: Int) -> List<u8> {
 }
 
 fn FarEnd.seen(self) -> List<Sight> { @sights }
+fn FarEnd.unread(self) -> List<u8> { @input.flat_map(piece => piece.1) }
 
 // The program's end of the link to Far.
 pub data Link {}

@@ -60,7 +60,7 @@ fn handle_events(edit app: App) {
     if ui.is_pressed(:char('w')) and not display.were_keys_blind() { app.wait() }
     if ui.is_pressed(:char('p')) { app.is_paused = true }
 
-    // Time also stops while the terminal hasn't taken the last frame.
+    // Time also stops while the terminal is frozen, or hasn't taken the last frame.
     if ui.every("tick", tick) and not display.is_behind() { app.tick() }
   }
 }
