@@ -343,3 +343,19 @@ test "no answer is left to be typed at the shell, however soon the player quits"
   setup = Setup { delay: each(5ms, 100ms, 200ms) }
   expect play(:no_color, setup, [], 110ms + 45ms * each(0..20)).unread.is_empty()
 }
+
+// With no freeze, the gauge under Bo's potato is at 19 of 20 by this time, and fills at 2.9 s.
+const nearly_full_at = 2810ms
+
+test "a gauge that fills in a freeze shows full for 0.45 s afterward, and a toss saves the potato" {
+  set_time_limit(120s)
+  (kind, length) = (each(Kind.true_color, :ansi256, :no_color), each(300ms, 1s, 5s))
+  (setup, back) = (frozen(nearly_full_at, length), nearly_full_at + length)
+  record = play(kind, setup, [(210ms, lift_bos_and_toss)], back + 1s)
+  (warning, drop) = warning_and_drop(record)
+  expect sight_at(record, nearly_full_at).lit == 19 and warning >= back
+  expect drop - warning >= 450ms
+
+  tossed = play(kind, setup, [(210ms, lift_bos_and_toss), (warning + 300ms, " ")], back + 1s)
+  expect not tossed.sights.any(sight => sight.is_drop())
+}
