@@ -359,3 +359,37 @@ test "a gauge that fills in a freeze shows full for 0.45 s afterward, and a toss
   tossed = play(kind, setup, [(210ms, lift_bos_and_toss), (warning + 300ms, " ")], back + 1s)
   expect not tossed.sights.any(sight => sight.is_drop())
 }
+
+type Hiccups = List<(u8, Millis)> where it.size <= 2
+
+// The freezes start around the time when the gauge fills, or soon after one another. The game can't
+// know of one that starts less than a round trip before the drop is seen.
+test "a potato falls only after 0.45 s of a full gauge on a terminal that's awake" (
+  kind: Kind,
+  hiccups: Hiccups,
+  delay: LinkDelay,
+  buffer_size: u16,
+) {
+  set_time_limit(120s)
+  var stalls = List<Stall>(), time = 2700ms
+  for (before, length) in hiccups {
+    from = time + 4ms * Int(before)
+    time = from + Duration.from_ms(length / 3)
+    stalls.push(Stall { from, until: time })
+  }
+
+  setup = Setup { stalls, delay: Duration.from_ms(delay), buffer_size: Int(buffer_size) }
+  (warning, drop) = warning_and_drop(play(kind, setup, [(210ms, lift_bos_and_toss)], time + 2s))
+  expect drop - warning >= 450ms
+  for stall in stalls {
+    if stall.until - stall.from > 50ms and stall.from < drop - 2 * setup.delay {
+      expect drop - stall.until >= 450ms
+    }
+  }
+}
+
+test "after w on a walk, the gauge fills on the next tick and shows full for just 0.45 s" {
+  (kind, setup) = (each(Kind.no_color, :true_color), Setup { answers: each(true, false) })
+  record = play(kind, setup, [(210ms, "\x1b[B\r "), (810ms, "w")], 2s)
+  expect warning_and_drop(record) == (850ms, 1300ms)
+}
