@@ -10,7 +10,7 @@
 1. Each layer of a potato cooks by the heat that reached it, and heat gets there only through the
    layers around it. That holds in resting too.
 2. Cooking never reverses, even in resting.
-3. A hand drops its potato only after I've seen its gauge full.
+3. A hand drops its potato only after I've seen its gauge full, with or without colors.
 4. No potato reaches a plate without being tossed.
 5. Every buried potato appears exactly once in the final count.
 6. Raking neither makes nor loses embers, and the fire only ever dies down.
@@ -25,6 +25,7 @@
     both kinds of supper.
 13. Time that passes by w does just what the same time would have done by the clock: to the fire,
     the potatoes, the readings, the palms and the score.
+14. On a terminal that keeps up, watching for a freeze changes nothing in how supper plays.
 
 ## Other rules
 - A potato belongs to one friend and goes to that friend's plate. Ada's is the nearest, and Esme's
@@ -48,6 +49,10 @@
 - A patch holds only so many embers, and the rake leaves behind what doesn't fit. One big heap
   outlasts several thin ones.
 - A catch never misses. With a full gauge the player stops walking, and has 0.45 s to toss.
+- Time stands just before a drop until the terminal has answered for 0.45 s with the full gauge on
+  it. So on a link the gauge shows full for a round trip longer, and a toss in the 0.45 s counts.
+- If the terminal is silent for more than a tick in that time, the 0.45 s starts again. That happens
+  for every freeze, but only three times in one warning for a silence under half a second.
 - A toss is hasty if it comes fewer than five steps after the lift or the last toss. From the third
   hasty toss in a row, the walk advises holding on longer, until five steps pass without a toss or
   the walk ends. A key that's pressed while the potato is in the air isn't a toss.

@@ -11,8 +11,7 @@ cooking as it cools, and always finishes before it's cut.
     tmp/main --picky     # a harder supper, with or without --seed
 
 It needs a terminal of 80 by 24, and looks best with 256 colors or more. In color it needs a fast
-link: the pit sends up to about 600 KB a second, and a link that queues frames can show a full gauge
-late. With NO_COLOR it sends far less.
+link: the pit sends up to about 600 KB a second. With NO_COLOR it sends far less.
 
 | At the fire | |
 |-|-|
@@ -35,6 +34,23 @@ still get the usual time to toss. It does nothing while time stands still, or on
 
 p pauses and shows the help, and q quits. After the count, n lights a new fire for the same kind of
 supper, and k lights the same fire afresh as the other kind, ordinary or picky.
+
+## If the terminal freezes
+The game keeps asking the terminal where its cursor is. If the answers stop or fall far behind, time
+stops within a second, with or without colors, and w does nothing until they're back. No potato
+drops until the terminal has shown its full gauge for 0.45 s, and a freeze starts that time again.
+This works in an ordinary terminal, over ssh and in a local tmux.
+
+Sometimes the game can't tell. Then it plays at its usual pace, and a potato can drop unseen:
+- **The terminal has never answered,** as with a bare pseudo-terminal. Time then stops only once the
+  buffers are full. In color that takes a few frames, but without colors it can take minutes.
+- **Something nearer answers for the screen that you see,** as tmux, screen and mosh do. The game
+  notices if tmux itself freezes, but not the window that tmux is in, or an ssh link to a remote
+  tmux that holds frames back.
+
+On a slow link, news of a freeze takes a round trip to have any effect. So a potato whose warning
+you've already seen can drop in that moment, and with more than 0.1 s each way, over a second of
+supper can pass.
 
 ## Picky suppers
 Picky friends want their potatoes cooked to order, and hot. The seed decides who orders what, and
@@ -106,8 +122,9 @@ as given the numbers that tune the game, such as how much cooking counts as fluf
 
 ## What's only tested
 - **The walk's screen.** Each gauge is under its own hand. The terminal is sent nine frames, or
-  0.45 s, of a full gauge before a drop, even across a pause, a resize or a frozen terminal. A link
-  that holds frames back, as ssh can, may still show them too late.
+  0.45 s, of a full gauge before a drop, even across a pause, a resize or a frozen terminal.
+- **Freezes.** On a terminal that answers, at most a second of supper passes in one, and a full gauge
+  shows for 0.45 s after it. A silent or distant terminal keeps the usual pace.
 - **The last screen.** The names, the rings from skin to heart, the words and the score match the
   supper. Raw, fluffy and burnt look different, with or without color.
 - **The pit's screen.** It shows the readings, lumps, embers and heat. Without colors, ash at 140°
@@ -130,5 +147,6 @@ The arithmetic and indexes outside the rules, as in the drawing code, are checke
 In src/, the rules are in potato, pit, hands, supper, orders and tally, and use no ports. A Supper
 doesn't know which kind it is: app does, and has the orders for the scenes and the count. The
 `_scene` files each draw a screen on a picture, view has the keys, and display tells whether the
-terminal is keeping up, with the help of questions. screens.tests reads a drawn frame back, so that
-a test can check what a player would see, and terminals.tests has a terminal that can freeze.
+terminal is keeping up, with the help of questions and warning. screens.tests reads a drawn frame
+back, so that a test can check what a player would see, and terminals.tests has a terminal that can
+freeze.

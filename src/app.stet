@@ -38,6 +38,11 @@ pub fn App.tick(edit self) {
   // The clock takes the same step that a wait repeats.
   claim @game == if (old self).awaits_first_toss() { old @game } else { after_tick(old @game) }
 
+  // So the view can put off a drop, by putting off just this tick.
+  claim (old @game).hands.is_about_to_drop() or every i in 0..friend_count {
+    if @game.places[i] is :in_dirt { (old @game).places[i] is :in_dirt }
+  }
+
   if @awaits_first_toss() { return }
   if @game.is_over { @ticks_since_supper += 1 } else { @game.tick() }
 }

@@ -7,6 +7,7 @@ import tasks
 import extra/tui { InputParser }
 import ./picture
 import ./questions { Questions, shortest_freeze }
+import ./warning { Warning }
 
 // Keys that are waiting are read at once, so none is left after this much time spent in reads.
 const time_to_read_backlog = 50ms
@@ -21,15 +22,20 @@ shared port Output = Watch {
   begin,
   end,
   note_read,
+  note_gauge,
   set_away,
   question_due,
   ask,
   answers_expected_by,
   is_behind,
   were_keys_blind,
+  has_warned,
 }
 
 default Output = Watch {}
+
+// Whether a held potato's gauge is full, and if so whether the next frame shows it.
+pub type Gauge = not_full | hidden | shown
 
 type Watch {
   pending: Int = 0,
@@ -37,15 +43,33 @@ type Watch {
   had_room: Bool = true,
   questions: Questions = Questions.new(),
   input: InputParser = InputParser.new(max_sequence_bytes),
+  gauge: Gauge = :not_full,
+  warning: Warning = Warning.new(),
   // Whether the terminal is being handed back to the shell.
   is_away: Bool = false,
 }
 
-fn Watch.begin(edit self) { @pending += 1 }
+fn Watch.note_gauge(edit self, gauge: Gauge) {
+  @gauge = gauge
+  match gauge {
+    :not_full => @warning = Warning.new()
+    :hidden => @warning.hide()
+    :shown => {}  // It counts from when the frame is written.
+  }
+}
 
-fn Watch.end(edit self, took: Duration) {
+fn Watch.begin(edit self) {
+  @pending += 1
+  if @gauge is :shown {
+    @warning.draw(@questions.count)
+    rescheduled.wake_all()
+  }
+}
+
+fn Watch.end(edit self, start: MonotonicTime, now: MonotonicTime) {
   @pending -= 1
-  if took >= shortest_freeze { @backlog_time_left = time_to_read_backlog }
+  if now - start >= shortest_freeze { @backlog_time_left = time_to_read_backlog }
+  @warning.note_frame(now - start, now)
 }
 
 fn Watch.note_read(
@@ -61,7 +85,9 @@ fn Watch.note_read(
 
   @input.push(bytes)
   while @input.next_without_alt() is some(event) {
-    if event is :answer(column, row) { @questions.note_answer((column, row), now) }
+    :answer(column, row) = event else continue
+    question = @questions.note_answer((column, row), now) else continue
+    @warning.note_answer(question, now)
   }
 
   rescheduled.wake_all()
@@ -72,14 +98,19 @@ fn Watch.set_away(edit self, is_away: Bool) {
   rescheduled.wake_all()
 }
 
-fn Watch.question_due(self) -> MonotonicTime {
-  if @is_away { MonotonicTime.distant_future() } else { @questions.next_due }
+fn Watch.question_due(self, now: MonotonicTime) -> MonotonicTime {
+  if @is_away { return MonotonicTime.distant_future() }
+  @questions.next_due(now, is_watched_closely: @warning.is_drawn())
 }
 
 fn Watch.ask(edit self, now: MonotonicTime) -> Text { @questions.ask(now) }
 fn Watch.answers_expected_by(self) -> MonotonicTime? { @questions.answers_expected_by() }
 fn Watch.is_behind(self, now: MonotonicTime) -> Bool { @pending > 0 or @questions.is_frozen(now) }
 fn Watch.were_keys_blind(self) -> Bool { @backlog_time_left > 0s or not @had_room }
+
+fn Watch.has_warned(self, now: MonotonicTime) -> Bool {
+  if @questions.are_answered() { @warning.is_confirmed() } else { @warning.seems_shown(now) }
+}
 
 // Whether the terminal is frozen, or a frame is still waiting for it.
 pub fn is_behind() -> Bool { Output.is_behind(Clock.monotonic()) }
@@ -88,11 +119,17 @@ pub fn is_behind() -> Bool { Output.is_behind(Clock.monotonic()) }
 // The view itself learns of a new size only after a key that comes with it.
 pub fn were_keys_blind() -> Bool { Output.were_keys_blind() }
 
+// The view calls this before each frame.
+pub fn note_gauge(gauge: Gauge) { Output.note_gauge(gauge) }
+
+// Whether the terminal has shown the full gauge for long enough that the potato may drop.
+pub fn has_warned() -> Bool { Output.has_warned(Clock.monotonic()) }
+
 // Runs until it's canceled. A WatchedScreen hears the answers.
 pub fn keep_asking() {
   while not tasks.is_canceled() {
     now = Clock.monotonic()
-    due = Output.question_due()
+    due = Output.question_due(now)
     if now < due { _ = rescheduled.wait(due - now) } else { _ = ScreenIo.draw(Output.ask(now)) }
   }
 }
@@ -123,7 +160,7 @@ pub WatchedScreen is ScreenIo {
     start = Clock.monotonic()
     Output.begin()
     drawn = ScreenIo.draw(text)
-    Output.end(Clock.monotonic() - start)
+    Output.end(start, Clock.monotonic())
     drawn
   }
 

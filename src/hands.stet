@@ -106,6 +106,11 @@ pub fn Hands.must_toss(self) -> Bool {
   @walk is some(walk) and walk.is_held() and @gauge(walk.side) == gauge_cells
 }
 
+// Whether the next tick would drop the potato.
+pub fn Hands.is_about_to_drop(self) -> Bool {
+  @walk is some(walk) and walk.ticks_wincing >= wince_ticks
+}
+
 // Picks up a potato in the cooler hand.
 pub fn Hands.lift(edit self, distance: Distance) {
   claim @walk is some(walk) and walk.steps == 0 and walk.ticks_wincing == 0 and not walk.has_tossed

@@ -393,3 +393,37 @@ test "after w on a walk, the gauge fills on the next tick and shows full for jus
   record = play(kind, setup, [(210ms, "\x1b[B\r "), (810ms, "w")], 2s)
   expect warning_and_drop(record) == (850ms, 1300ms)
 }
+
+test "a toss that's pressed in a freeze saves the potato, however late in the warning it starts" {
+  from = 2905ms + 40ms * each(0..12)
+  keys: [(Duration, Str); 2] = [(210ms, lift_bos_and_toss), (from + 60ms, " ")]
+  record = play(:no_color, frozen(from, each(100ms, 1s)), keys, 5s)
+  expect not record.sights.any(sight => sight.is_drop())
+}
+
+test "in color, even a terminal that doesn't answer gets its time to toss after a freeze" {
+  setup = Setup { ..frozen(nearly_full_at, 1s), answers: false }
+  (warning, drop) = warning_and_drop(play(:true_color, setup, [(210ms, lift_bos_and_toss)], 5s))
+  expect drop - warning >= 450ms
+}
+
+test "time in the help isn't part of the warning, even if p was pressed in a freeze" {
+  keys: [(Duration, Str); 3] = [(210ms, lift_bos_and_toss), (3s, "p"), (5s, "p")]
+  (setup, time_left) = each((frozen(nearly_full_at, 1s), 450ms), (Setup {}, 350ms))
+  (_, drop) = warning_and_drop(play(:no_color, setup, keys, 6s))
+  expect time_left <= drop - 5s <= time_left + 50ms
+}
+
+test "a terminal that keeps stuttering puts off a drop, but not forever" {
+  stalls = List.filled_by(25, i => Stall { from: 2s + 200ms * i, until: 2190ms + 200ms * i })
+  (warning, drop) =
+    warning_and_drop(play(:no_color, Setup { stalls }, [(210ms, lift_bos_and_toss)], 6s))
+  expect 450ms <= drop - warning <= 1500ms
+}
+
+test "over a slow link, a toss within 0.45 s of seeing the full gauge is in time" {
+  setup = Setup { delay: each(100ms, 400ms) }
+  (warning, _) = warning_and_drop(play(:no_color, setup, [(210ms, lift_bos_and_toss)], 6s))
+  record = play(:no_color, setup, [(210ms, lift_bos_and_toss), (warning + 440ms, " ")], 5s)
+  expect not record.sights.any(sight => sight.is_drop())
+}

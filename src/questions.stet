@@ -8,6 +8,9 @@ pub const shortest_freeze = 500ms
 // The time from the last answer to the next question.
 const rest = 125ms
 
+// The time between questions while the terminal is watched closely.
+const close_interval = 10ms
+
 // An answer can be lost, so the terminal is asked again after this long.
 const time_to_ask_again = 1s
 
@@ -16,36 +19,50 @@ const time_to_ask_again = 1s
 const box_columns = 40
 const box_rows = 10
 
-type Question { cell: (Int, Int), asked_at: MonotonicTime }
+type Question { number: Int, cell: (Int, Int), asked_at: MonotonicTime }
 
 pub type Questions {
-  count: Int = 0,
+  pub readonly count: Int = 0,
   // Those with no answer yet, oldest first.
   open: List<Question> = [],
   // The time that the quickest answer took. It's none if the terminal has never answered.
   round_trip: Duration? = none,
-  pub readonly next_due: MonotonicTime = MonotonicTime.distant_past(),
+  last_asked_at: MonotonicTime = MonotonicTime.distant_past(),
+  last_answer_at: MonotonicTime = MonotonicTime.distant_past(),
 }
 
 pub fn Questions.new() -> Questions { Questions {} }
+pub fn Questions.are_answered(self) -> Bool { @round_trip is not none }
+
+pub fn Questions.next_due(self, now: MonotonicTime, is_watched_closely: Bool) -> MonotonicTime {
+  if is_watched_closely and @are_answered() and not @is_frozen(now) {
+    @last_asked_at + close_interval
+  } else if @open.is_empty() {
+    @last_answer_at + rest
+  } else {
+    @last_asked_at + time_to_ask_again
+  }
+}
 
 // Returns what to write to the terminal.
 pub fn Questions.ask(edit self, now: MonotonicTime) -> Text {
   (column, row) = (@count % box_columns, 1 + @count / box_columns % box_rows)
-  @count += 1
   @open.retain(question => question.cell != (column, row))
-  @open.push(Question { cell: (column, row), asked_at: now })
-  @next_due = now + time_to_ask_again
+  @open.push(Question { number: @count, cell: (column, row), asked_at: now })
+  @count += 1
+  @last_asked_at = now
   "\x1b[{row + 1};{column + 1}H\x1b[6n"
 }
 
-// An answer also settles any earlier questions, whose answers must have been lost.
-pub fn Questions.note_answer(edit self, cell: (Int, Int), now: MonotonicTime) {
-  at = @open.find_where(question => question.cell == cell) else return
-  took = now - @open[at].asked_at
+// Returns the number of the question that was answered. That also settles any earlier ones, whose
+// answers must have been lost.
+pub fn Questions.note_answer(edit self, cell: (Int, Int), now: MonotonicTime) -> Int? {
+  at = try @open.find_where(question => question.cell == cell)
+  (number, took) = (@open[at].number, now - @open[at].asked_at)
   @round_trip = min(took, @round_trip else took)
   @open.remove_range(0, at + 1)
-  if @open.is_empty() { @next_due = now + rest }
+  @last_answer_at = now
+  number
 }
 
 // A terminal that has never answered may just be one that doesn't, so it never counts as frozen.
@@ -56,6 +73,6 @@ pub fn Questions.is_frozen(self, now: MonotonicTime) -> Bool {
 
 // Until when an answer is worth waiting for, or none if there's none to come.
 pub fn Questions.answers_expected_by(self) -> MonotonicTime? {
-  question = try if @round_trip is none { @open.first() } else { @open.last() }
+  question = try if @are_answered() { @open.last() } else { @open.first() }
   question.asked_at + (@round_trip else 0s) + shortest_freeze
 }

@@ -13,7 +13,7 @@ fn ask_at(edit questions: Questions, time: Duration) -> (Int, Int) {
 fn answered_in(round_trip: Duration) -> Questions {
   var questions = Questions.new()
   cell = ask_at(edit questions, 0s)
-  questions.note_answer(cell, at(round_trip))
+  _ = questions.note_answer(cell, at(round_trip))
   questions
 }
 
@@ -28,7 +28,7 @@ test "a terminal is frozen once it's half a second slower than usual, until it a
   var questions = answered_in(usual)
   cell = ask_at(edit questions, 2s)
   expect not questions.is_frozen(at(2499ms + usual)) and questions.is_frozen(at(2500ms + usual))
-  questions.note_answer(cell, at(9s))
+  _ = questions.note_answer(cell, at(9s))
   expect not questions.is_frozen(at(9s))
 }
 
@@ -38,7 +38,7 @@ test "however many answers are lost, the next one ends the freeze" {
   for second in 1..=lost { _ = ask_at(edit questions, 1s * second) }
   cell = ask_at(edit questions, 1h)
   expect questions.is_frozen(at(1h))
-  questions.note_answer(cell, at(1h + 1ms))
+  _ = questions.note_answer(cell, at(1h + 1ms))
   expect not questions.is_frozen(at(2h))
 }
 
@@ -46,6 +46,6 @@ test "an answer to no open question changes nothing" {
   var questions = answered_in(1ms)
   _ = ask_at(edit questions, 1s)
   before = copy questions
-  questions.note_answer(each((0, 1), (70, 20)), at(5s))
+  _ = questions.note_answer(each((0, 1), (70, 20)), at(5s))
   expect questions == before
 }

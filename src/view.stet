@@ -35,14 +35,22 @@ pub fn show(edit app: App) {
   ui.with_size((columns, rows) => {
     // Time stops on a screen that's too small, since a gauge could fill out of sight.
     if not picture.fits((columns, rows)) {
+      note_gauge(app, is_in_sight: false)
       return ui.text(
         "Paused. Supper needs {screen_columns} columns and {screen_rows} rows. q quits."
       )
     }
 
     handle_events(edit app)
+    note_gauge(app, is_in_sight: not app.is_paused)
     ui.canvas((edit frame) => scene(app).draw(edit frame, app.has_color))
   })
+}
+
+fn note_gauge(app: App, is_in_sight: Bool) {
+  display.note_gauge(
+    if not app.game.hands.must_toss() { :not_full } else if is_in_sight { :shown } else { :hidden }
+  )
 }
 
 fn handle_events(edit app: App) {
@@ -60,9 +68,19 @@ fn handle_events(edit app: App) {
     if ui.is_pressed(:char('w')) and not display.were_keys_blind() { app.wait() }
     if ui.is_pressed(:char('p')) { app.is_paused = true }
 
-    // Time also stops while the terminal is frozen, or hasn't taken the last frame.
-    if ui.every("tick", tick) and not display.is_behind() { app.tick() }
+    if ui.every("tick", tick) and may_tick(app) { app.tick() }
+
+    // A drop that waits for the terminal's answer comes with it, and not a whole tick later.
+    ui.on_event(event => {
+      if event is :answer(..) and app.game.hands.is_about_to_drop() and may_tick(app) { app.tick() }
+      false
+    })
   }
+}
+
+// Time also stops while the terminal is behind, and before a drop until it has shown the warning.
+fn may_tick(app: App) -> Bool {
+  not display.is_behind() and (not app.game.hands.is_about_to_drop() or display.has_warned())
 }
 
 fn scene(app: App) -> Picture {
