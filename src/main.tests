@@ -6,7 +6,7 @@ import tasks
 import unix { FakeTerminal }
 import extra/tui
 import ./pit { Spot }
-import ./screens { Screen }
+import ./screens { Look, Screen, channels, look_of }
 import ./terminals { Far, FarEnd, Link, Setup, Sight, Stall }
 
 with Env = FakeEnv.new(),
@@ -124,6 +124,56 @@ test "without colors, hot ash, cooler ash, embers and stones all look different"
 
   heap = Set.of(screen.patch(Spot { column: 3, row: 2 }))
   expect not hot.union(cool).union(stones).has_all(heap)
+}
+
+// Plays seed 7 in 256 colors, waits for a minute, presses these keys and returns the screen.
+fn pit_after_a_minute(keys: Str) -> Screen {
+  run_as_written()
+  Env.arguments = ["--seed", "7"]
+  Env.vars["TERM"] = "xterm-256color"
+  Stdin.after(100ms, " {"w".repeat(12)}{keys}")
+  Stdin.after(600ms, "q")
+  expect main() == 0
+
+  var pane = tui.Pane.new(80, 24, 0), screen = Screen.of(pane.frame(0))
+  for call in Stdout.write_unbuffered.calls {
+    _ = pane.push(call.args.data)
+    if pane.frame(0).text().contains("Arrows move") { screen = Screen.of(pane.frame(0)) }
+  }
+
+  screen
+}
+
+// How red each pixel is that looks like this, in the patch that's this far from the start.
+fn reds(screen: Screen, right: Int, down: Int, look: Look) -> List<Int> {
+  pixels = screen.patch_pixels(Spot { column: 4 + right, row: 2 + down })
+  pixels.filter(pixel => look_of(pixel) == look).map(pixel => channels(pixel).0)
+}
+
+test "in 256 colors, ash that cooks well glows, cooler ash is gray, and burning ash is brighter" {
+  screen = pit_after_a_minute("")
+  for (right, down) in [(-1, 1), (-3, 2)] { expect reds(screen, right, down, :gray).size == 36 }
+
+  var brightest = 0
+  for (right, down) in [(-1, 2), (0, 0)] {
+    glow = reds(screen, right, down, :glow)
+    expect glow.size > 18 and glow.size + reds(screen, right, down, :ember).size == 36
+    brightest = max(brightest, glow.max() else 0)
+  }
+
+  for (right, down) in [(2, 0), (4, -2)] {
+    (glow, embers) = (reds(screen, right, down, :glow), reds(screen, right, down, :ember))
+    expect glow.size > 18 and glow.all(red => red > brightest)
+    expect not embers.is_empty() and glow.size + embers.size == 36
+  }
+}
+
+test "in 256 colors, found potatoes stand out from the glow" {
+  screen = pit_after_a_minute("\x1b[A \x1b[B\x1b[B ")
+  for down in [-1, 1] {
+    expect reds(screen, 0, down, :potato).size >= 16 and not reds(screen, 0, down, :glow).is_empty()
+    expect screen.text(10 + 3 * down, 28, 6) == "?"
+  }
 }
 
 // A terminal that takes no output during its stalls, and never answers.

@@ -45,8 +45,15 @@ pub fn Screen.pixel(self, x: Int, y: Int) -> Rgb {
 }
 
 fn to_rgb(color: Color) -> Rgb {
-  :rgb(red, green, blue) = color else return night
-  (Int(red) * 256 + Int(green)) * 256 + Int(blue)
+  match color {
+    :rgb(red, green, blue) => (Int(red) * 256 + Int(green)) * 256 + Int(blue)
+    :numbered(n) if n >= 232 => (8 + 10 * (Int(n) - 232)) * 0x010101
+    :numbered(n) if n >= 16 => {
+      (levels, at) = ([0, 0x5f, 0x87, 0xaf, 0xd7, 0xff], Int(n) - 16)
+      (levels[at / 36] * 256 + levels[at / 6 % 6]) * 256 + levels[at % 6]
+    }
+    else => night
+  }
 }
 
 pub fn channels(color: Rgb) -> (Int, Int, Int) { (color >> 16, (color >> 8) & 255, color & 255) }
@@ -54,6 +61,21 @@ pub fn channels(color: Rgb) -> (Int, Int, Int) { (color >> 16, (color >> 8) & 25
 // The three rows of six cells that show a patch of the pit.
 pub fn Screen.patch(self, spot: Spot) -> List<Char> {
   List.filled_by(18, i => @char(4 + 6 * spot.column + i % 6, 3 + 3 * spot.row + i / 6))
+}
+
+pub fn Screen.patch_pixels(self, spot: Spot) -> List<Rgb> {
+  List.filled_by(36, i => @pixel(4 + 6 * spot.column + i % 6, 6 + 6 * spot.row + i / 6))
+}
+
+// What a pixel of the pit looks like in 256 colors. Embers are yellow, and a potato is tan.
+pub type Look = gray | glow | ember | potato | muddy
+
+pub fn look_of(color: Rgb) -> Look {
+  (red, green, blue) = channels(color)
+  if red == green and green == blue { return :gray }
+  if red > 2 * green and red > 2 * blue { return :glow }
+  if red == 255 and green >= 0xaf and green > blue { return :ember }
+  if red > green > blue > 0 { :potato } else { :muddy }
 }
 
 // What the pit's list of friends says of each, from Ada to Esme.
