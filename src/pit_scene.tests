@@ -1,5 +1,5 @@
 import ./players { dig_up, go_to, juggle, probe_bos_until, spot_of, step_toward, wait }
-import ./screens { Screen, channels }
+import ./screens { Look, Screen, channels, look_of }
 import ./supper { Action }
 
 fn look(game: Supper, has_color: Bool = true, picky: Orders? = none) -> Screen {
@@ -283,6 +283,18 @@ expect ash_shade(139_999) != ash_shade(140_000)
 type Chore = rake_to(Spot) | heap_on(Friend) | probe_at(Spot) | idle(u8)
 type Chores = List<Chore> where it.size <= 8
 
+fn do_chore(edit game: Supper, chore: Chore) {
+  match chore {
+    :rake_to(spot) => rake_to(edit game, spot)
+    :heap_on(friend) => {
+      rake_to(edit game, spot_of(game, friend))
+      game.act(:probe)
+    }
+    :probe_at(spot) => probe(edit game, spot)
+    :idle(ticks) => wait(edit game, Int(ticks))
+  }
+}
+
 test "without colors, every patch shows its heat and its embers, whatever is on it" (
   seed: u8,
   chores: Chores,
@@ -291,16 +303,7 @@ test "without colors, every patch shows its heat and its embers, whatever is on 
   var game = Supper.new(Int(seed))
   expect_true_shades(game)
   for chore in chores {
-    match chore {
-      :rake_to(spot) => rake_to(edit game, spot)
-      :heap_on(friend) => {
-        rake_to(edit game, spot_of(game, friend))
-        game.act(:probe)
-      }
-      :probe_at(spot) => probe(edit game, spot)
-      :idle(ticks) => wait(edit game, Int(ticks))
-    }
-
+    do_chore(edit game, chore)
     expect_true_shades(game)
   }
 }
@@ -313,7 +316,7 @@ test "without colors, a found potato shows through the embers that are raked ont
   expect_true_shades(game)
 }
 
-test "without colors, a full heap on a potato hides nothing, from first to last" {
+test "with few colors or none, a full heap on a potato hides nothing, from first to last" {
   var game = Supper.new(7)
   spot = spot_of(game, :bo)
   for heap in all_spots.filter(at => game.pit.embers_at(at) > 0) {
@@ -326,7 +329,60 @@ test "without colors, a full heap on a potato hides nothing, from first to last"
   expect game.pit.embers_at(spot) > full_heap * 99 / 100
   while not game.is_over {
     expect_true_shades(game)
+    expect_true_glow(game, Orders.new(7))
     wait(edit game, 100)
+  }
+}
+
+// Reads the whole pit as a terminal of 256 colors shows it.
+fn expect_true_glow(game: Supper, picky: Orders?) {
+  screen = Screen.showing_in_256((edit picture) => draw(edit picture, game, true, picky))
+  in_true_color = look(game, true, picky)
+  var cooking = List<Int>(), burning = List<Int>()
+  for spot in all_spots {
+    (pixels, heat) = (screen.patch_pixels(spot), game.pit.heat_at(spot))
+    looks = pixels.map(look_of)
+    is_found = game.is_probed(spot) and game.places.has(:buried(spot))
+    expect not looks.has(:muddy) and looks.has(:ember) == (game.pit.embers_at(spot) > 0)
+    expect if is_found { looks.count(it => it is :potato) >= 16 } else { not looks.has(:potato) }
+
+    // Only the cell under a mark may be dark on a hot patch.
+    grays = looks.count(it => it is :gray)
+    expect looks.has(:glow) == (heat >= 140_000)
+    expect if heat < 140_000 {
+      grays > 0
+    } else {
+      grays <= if game.is_probed(spot) { 2 } else { 0 }
+    }
+
+    reds = pixels.filter(pixel => look_of(pixel) is :glow).map(pixel => channels(pixel).0)
+    if heat >= 220_000 { burning.append(reds) } else { cooking.append(reds) }
+
+    letters = screen.patch(spot)
+    expect letters.filter(char => char is not ' ' | '▀')
+      == in_true_color.patch(spot).filter(char => char is not ' ' | '▀')
+    for i, char in letters {
+      contrast = screen.contrast(4 + 6 * spot.column + i % 6, 3 + 3 * spot.row + i / 6)
+      is_stick = spot == game.stick.spot and i / 6 != 1
+      expect char is ' ' | '▀' or contrast >= if is_stick { 3.0 } else { 4.5 }
+    }
+  }
+
+  expect (cooking.max() else 0) < (burning.min() else 256)
+}
+
+test "in 256 colors, every patch shows its heat, its embers and its marks, whatever is on it" (
+  seed: u8,
+  chores: Chores,
+  is_picky: Bool,
+) {
+  set_time_limit(120s)
+  var game = Supper.new(Int(seed))
+  picky = if is_picky { Orders.new(7) } else { none }
+  expect_true_glow(game, picky)
+  for chore in chores {
+    do_chore(edit game, chore)
+    expect_true_glow(game, picky)
   }
 }
 

@@ -1,5 +1,6 @@
 // Reads a drawn frame back as a player sees it, for the tests to share.
-import extra/tui { Color, Frame, Style }
+import colors
+import extra/tui { Color, Display, Frame, Modes, Pane, Style }
 import ./picture { Picture, Rgb, night }
 import ./pit { Spot }
 
@@ -24,6 +25,16 @@ pub fn Screen.showing(has_color: Bool, scene: fn(edit Picture)) -> Screen {
   scene(edit picture)
   picture.draw(edit frame, has_color)
   Screen.of(frame)
+}
+
+// The same on a terminal of 256 colors, which is sent the nearest to each color that's drawn.
+pub fn Screen.showing_in_256(scene: fn(edit Picture)) -> Screen {
+  var picture = Picture.new(), frame = Frame.new((80, 24))
+  scene(edit picture)
+  picture.draw(edit frame, true)
+  var display = Display.new(Modes { palette: :ansi256 }), pane = Pane.new(80, 24, 0)
+  _ = pane.push(display.draw(frame))
+  Screen.of(pane.frame(0))
 }
 
 // The text in some columns of a row, without the pixels and spaces at its ends.
@@ -57,6 +68,19 @@ fn to_rgb(color: Color) -> Rgb {
 }
 
 pub fn channels(color: Rgb) -> (Int, Int, Int) { (color >> 16, (color >> 8) & 255, color & 255) }
+
+// How well a letter stands out from its background, from 1 to 21, as WCAG measures it.
+pub fn Screen.contrast(self, column: Int, row: Int) -> F64 {
+  style = @rows[row][column].style
+  (ink, paper) = (luminance(to_rgb(style.color)) + 0.05, luminance(to_rgb(style.background)) + 0.05)
+  if ink > paper { ink / paper } else { paper / ink }
+}
+
+fn luminance(color: Rgb) -> F64 {
+  (red, green, blue) = channels(color)
+  [(red, 0.2126), (green, 0.7152), (blue, 0.0722)]
+    .sum(((channel, weight)) => weight * colors.srgb_to_linear(F64(channel) / 255.0))
+}
 
 // The three rows of six cells that show a patch of the pit.
 pub fn Screen.patch(self, spot: Spot) -> List<Char> {
