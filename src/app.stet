@@ -2,6 +2,7 @@
 import ./friends { friend_count }
 import ./hands { gauge_cells }
 import ./orders { Orders }
+import ./picture { Palette }
 import ./supper { Action, Supper, ticks_per_second }
 import ./table_scene { ticks_to_cut_all }
 
@@ -10,7 +11,7 @@ const ticks_per_wait = 5 * ticks_per_second
 pub data App {
   seed: Int,
   game: Supper,
-  has_color: Bool,
+  palette: Palette,
   // The game isn't told this, so that it plays the same in both kinds of supper.
   is_picky: Bool,
   is_paused: Bool = true,
@@ -18,8 +19,8 @@ pub data App {
   ticks_since_supper: Int = 0,
 }
 
-pub fn App.new(seed: Int, has_color: Bool, is_picky: Bool = false) -> App {
-  App { seed, game: Supper.new(seed), has_color, is_picky }
+pub fn App.new(seed: Int, palette: Palette, is_picky: Bool = false) -> App {
+  App { seed, game: Supper.new(seed), palette, is_picky }
 }
 
 pub fn App.orders(self) -> Orders? {
@@ -128,6 +129,6 @@ pub fn kinds_play_alike(app: App, step: Action?) -> Bool {
   picky == App { ..ordinary, is_picky: true }
 }
 
-pub proof fn kinds_start_alike(seed: Int, has_color: Bool) {
-  claim App.new(seed, has_color, true) == App { ..App.new(seed, has_color, false), is_picky: true }
+pub proof fn kinds_start_alike(seed: Int, palette: Palette) {
+  claim App.new(seed, palette, true) == App { ..App.new(seed, palette, false), is_picky: true }
 }

@@ -7,6 +7,7 @@ import terminal
 import extra/term_ui as ui
 import ./app { App }
 import ./display { WatchedScreen }
+import ./picture { Palette }
 import ./view
 
 // Rake buried potatoes from a dying fire, and juggle them to hungry friends.
@@ -45,10 +46,17 @@ fn run_on_screen(edit app: App) -> ui.Ending {
   ending
 }
 
+fn palette() -> Palette {
+  match terminal.palette(:output) {
+    :plain | :no_color | :ansi16 => :shades
+    :ansi256 => :ansi256
+    :true_color => :true_color
+  }
+}
+
 fn main() -> u8 {
   options = cli.read<Options>("supper") catch e { return cli.report(e) }
-  has_color = terminal.palette(:output) is :ansi256 | :true_color
-  var app = App.new(options.seed else Random.below(1_000_000), has_color, options.picky)
+  var app = App.new(options.seed else Random.below(1_000_000), palette(), options.picky)
   ending = run_on_screen(edit app) catch e {
     return io.report(1, "supper: can't use the terminal: {e}")
   }

@@ -300,7 +300,7 @@ fn play(kind: Kind, setup: Setup, keys: [(Duration, Str)], end: Duration) -> Rec
   sim.set_max_delay(0ms)
   Env.vars["TERM"] = kind.term
   if kind.setting is some(name) { Env.vars[name] = "truecolor" }
-  var app = App.new(7, kind is :ansi256 | :true_color)
+  var app = App.new(7, palette())
   with Far = FarEnd.new(setup), Stdin = Link {}, Stdout = Link {} {
     Far.press(100ms, " ")
     for (time, pressed) in keys { Far.press(time, pressed) }

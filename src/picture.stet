@@ -7,6 +7,13 @@ const pixel_rows = screen_rows * 2
 
 pub fn fits(size: (Int, Int)) -> Bool { size.0 >= screen_columns and size.1 >= screen_rows }
 
+// What the terminal can show. With fewer than 256 colors, pictures are drawn in shades.
+pub table Palette | has_color: Bool {
+  shades          | false
+  ansi256         | true
+  true_color      | true
+}
+
 // A color, as 0xRRGGBB.
 pub type Rgb = Int where 0 <= it <= 0xffffff
 

@@ -3,8 +3,8 @@ import ./friends { Friend }
 import ./heat { Heat, degree, degrees }
 import ./orders { Orders }
 import ./picture {
-  Picture, Rgb, alarm, cream, fraction, gold, gradient, light_shade, medium_shade, mix, muted,
-  night, solid_shade, speckle,
+  Palette, Picture, Rgb, alarm, cream, fraction, gold, gradient, light_shade, medium_shade, mix,
+  muted, night, solid_shade, speckle,
 }
 import ./pit { Column, Pit, Row, Spot, all_spots, full_heap }
 import ./supper { Pose, Supper }
@@ -35,11 +35,11 @@ table corners(pose: Pose) -> (Str, Str) {
   :raking  => ("╔╦╦╦╦╗", "╚╩╩╩╩╝")
 }
 
-pub fn draw(edit picture: Picture, game: Supper, has_color: Bool, picky: Orders? = none) {
+pub fn draw(edit picture: Picture, game: Supper, palette: Palette, picky: Orders? = none) {
   draw_heading(edit picture, game.pit)
-  draw_stones(edit picture, has_color)
+  draw_stones(edit picture, palette.has_color)
   for spot in all_spots {
-    if has_color {
+    if palette.has_color {
       color_patch(edit picture, game, spot)
     } else {
       shade_patch(edit picture, game, spot)

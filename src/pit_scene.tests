@@ -2,8 +2,8 @@ import ./players { dig_up, go_to, juggle, probe_bos_until, spot_of, step_toward,
 import ./screens { Look, Screen, channels, look_of }
 import ./supper { Action }
 
-fn look(game: Supper, has_color: Bool = true, picky: Orders? = none) -> Screen {
-  Screen.showing(has_color, (edit picture) => draw(edit picture, game, has_color, picky))
+fn look(game: Supper, palette: Palette = :true_color, picky: Orders? = none) -> Screen {
+  Screen.showing(palette.has_color, (edit picture) => draw(edit picture, game, palette, picky))
 }
 
 // What's written in the middle of a patch.
@@ -255,7 +255,7 @@ fn expect_true_shades(game: Supper) {
 }
 
 fn expect_true_shades_with(game: Supper, picky: Orders?) {
-  (screen, in_color) = (look(game, false, picky), look(game, true, picky))
+  (screen, in_color) = (look(game, :shades, picky), look(game, :true_color, picky))
   stones = screen.stones()
   expect stones.all(char => char is '▒' | ' ') and stones.count(char => char == '▒') > 100
 
@@ -336,8 +336,8 @@ test "with few colors or none, a full heap on a potato hides nothing, from first
 
 // Reads the whole pit as a terminal of 256 colors shows it.
 fn expect_true_glow(game: Supper, picky: Orders?) {
-  screen = Screen.showing_in_256((edit picture) => draw(edit picture, game, true, picky))
-  in_true_color = look(game, true, picky)
+  screen = Screen.showing_in_256((edit picture) => draw(edit picture, game, :ansi256, picky))
+  in_true_color = look(game, :true_color, picky)
   var cooking = List<Int>(), burning = List<Int>()
   for spot in all_spots {
     (pixels, heat) = (screen.patch_pixels(spot), game.pit.heat_at(spot))
@@ -420,8 +420,8 @@ test "the list of friends says who has been served" {
   expect screen.text(20) == "Ow! Dev's potato rolls away into the dirt."
 }
 
-fn picky_look(game: Supper, has_color: Bool = true) -> Screen {
-  look(game, has_color, Orders.new(7))
+fn picky_look(game: Supper, palette: Palette = :true_color) -> Screen {
+  look(game, palette, Orders.new(7))
 }
 
 // The letters on a patch.
@@ -430,28 +430,28 @@ fn initials(screen: Screen, spot: Spot) -> List<Char> {
 }
 
 test "however brief, a probe names the owner and the order, and leaves an initial" {
-  has_color = each(true, false)
+  palette = each(Palette.all)
   var game = Supper.new(7)
   probe_with_hot_stick(edit game)
   wait(edit game, each(4, 0))
   ash = game.pit.heat_at(below_start) / 1000
-  probing = picky_look(game, has_color)
+  probing = picky_look(game, palette)
   expect probing.text(20) == "Thunk! A huge potato, in ash at {ash}°. The stick is still settling."
   expect probing.text(21) == "It's Ada's, ordered fluffy."
-  expect look(game, has_color).text(21) == ""
+  expect look(game, palette).text(21) == ""
 
   game.act(:move(:up))
-  screen = picky_look(game, has_color)
+  screen = picky_look(game, palette)
   expect initials(screen, below_start) == ['A'] and label(screen, below_start) == "?"
   game.act(:move(:down))
-  expect picky_look(game, has_color).text(21) == ""
+  expect picky_look(game, palette).text(21) == ""
 }
 
 test "just the probed potatoes that are still buried bear initials, at a picky supper alone" {
-  has_color = each(true, false)
+  palette = each(Palette.all)
   var game = Supper.new(7), expected = List.filled(all_spots.size, List<Char>())
   for at, friend in Friend.all {
-    before = picky_look(game, has_color)
+    before = picky_look(game, palette)
     expect all_spots.map(spot => initials(before, spot)) == expected
     probe(edit game, spot_of(game, friend))
     expected[game.stick.spot.index()].push("ABCDE".char_list()[at])
@@ -462,7 +462,7 @@ test "just the probed potatoes that are still buried bear initials, at a picky s
   juggle(edit game)
   game.act(:move(:up))
   expected[below_start.index()].clear()
-  (picky, ordinary) = (picky_look(game, has_color), look(game, has_color))
+  (picky, ordinary) = (picky_look(game, palette), look(game, palette))
   expect all_spots.map(spot => initials(picky, spot)) == expected
   expect all_spots.all(spot => initials(ordinary, spot).is_empty())
 }

@@ -78,8 +78,9 @@ pub fn Screen.contrast(self, column: Int, row: Int) -> F64 {
 
 fn luminance(color: Rgb) -> F64 {
   (red, green, blue) = channels(color)
-  [(red, 0.2126), (green, 0.7152), (blue, 0.0722)]
-    .sum(((channel, weight)) => weight * colors.srgb_to_linear(F64(channel) / 255.0))
+  [(red, 0.2126), (green, 0.7152), (blue, 0.0722)].sum(
+    ((channel, weight)) => weight * colors.srgb_to_linear(F64(channel) / 255.0)
+  )
 }
 
 // The three rows of six cells that show a patch of the pit.

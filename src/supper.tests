@@ -1,6 +1,7 @@
 import ./heat { degrees }
 import ./orders { Orders }
 import ./players { dig_up, go_to, juggle, spot_of, wait }
+import ./picture { Palette }
 import ./pit_scene
 import ./screens { Screen }
 
@@ -59,13 +60,13 @@ fn reburied(game: Supper, is_out_of_reach: fn(Spot) -> Bool) -> Supper {
   twin
 }
 
-// The pit at both kinds of supper, with colors and without.
+// The pit at both kinds of supper, in each palette.
 fn pit_screens(game: Supper) -> List<Screen> {
   kinds: [Orders?; 2] = [none, Orders.new(0)]
-  kinds.flat_map(picky => [true, false].map(has_color => {
+  kinds.flat_map(picky => Palette.all.map(palette => {
     Screen.showing(
-      has_color,
-      (edit picture) => pit_scene.draw(edit picture, game, has_color, picky),
+      palette.has_color,
+      (edit picture) => pit_scene.draw(edit picture, game, palette, picky),
     )
   }))
 }

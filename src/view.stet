@@ -43,7 +43,7 @@ pub fn show(edit app: App) {
 
     handle_events(edit app)
     note_gauge(app, is_in_sight: not app.is_paused)
-    ui.canvas((edit frame) => scene(app).draw(edit frame, app.has_color))
+    ui.canvas((edit frame) => scene(app).draw(edit frame, app.palette.has_color))
   })
 }
 
@@ -109,7 +109,7 @@ fn scene(app: App) -> Picture {
 
     picture.write_keys(23, [("p", "pause"), ("q", "quit")])
   } else {
-    pit_scene.draw(edit picture, app.game, app.has_color, app.orders())
+    pit_scene.draw(edit picture, app.game, app.palette, app.orders())
     picture.write_keys(23, [("c", "call supper now"), ("p", "pause and help"), ("q", "quit")])
   }
 

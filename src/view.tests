@@ -2,6 +2,7 @@
 import extra/tui { Frame }
 import ./friends { Friend }
 import ./heat { degrees }
+import ./picture { Palette }
 import ./players { dig_up, go_to, juggle, spot_of, wait }
 import ./screens { Screen }
 import ./supper { Supper }
@@ -9,7 +10,7 @@ import ./supper { Supper }
 type Player { app: App, session: ui.Session }
 
 fn Player.beginner() -> Player {
-  Player { app: App.new(1, true), session: ui.Session.new((80, 24)) }
+  Player { app: App.new(1, :true_color), session: ui.Session.new((80, 24)) }
 }
 
 // One who is past the help, and has juggled before.
@@ -252,7 +253,7 @@ test "a new fire is just the one that its seed gives, and has a count of its own
   _ = player.press("c")
   expect player.wait(60).contains("seed 1")
   _ = player.press("n")
-  expect player.app.game == App.new(2, true).game
+  expect player.app.game == App.new(2, :true_color).game
   screen = player.press("c")
   expect screen.contains("seed 2") and not screen.contains("heart")
 }
@@ -292,7 +293,7 @@ test "no gauge fills on a screen that's too small to show it" {
 
 test "the gauges read the same without color" {
   var player = Player.new()
-  player.app.has_color = false
+  player.app.palette = :shades
   _ = player.dig_up_adas()
   expect player.wait(55).contains(full_gauge)
 }
@@ -313,9 +314,9 @@ test "any keys can be pressed on a screen of any size" (size: (u8, u8), choices:
 }
 
 // One who is past the help of a picky supper.
-fn Player.picky(seed: Int, has_color: Bool = true) -> Player {
+fn Player.picky(seed: Int, palette: Palette = :true_color) -> Player {
   var player = Player.beginner()
-  player.app = App.new(seed, has_color, is_picky: true)
+  player.app = App.new(seed, palette, is_picky: true)
   _ = player.press(" ")
   player
 }
@@ -324,7 +325,7 @@ fn Player.screen(edit self) -> Screen { Screen.of(@frame()) }
 
 test "the walk shows the order under the owner's name, at a picky supper alone" {
   (friend, order) = each((Friend.ada, "fluffy"), (:bo, "charred"), (:esme, "crispy"))
-  var player = Player.picky(7, each(true, false))
+  var player = Player.picky(7, each(Palette.all))
   dig_up(edit player.app.game, friend)
   expect player.screen().text(0, 63, 17) == "{friend.title}'s potato"
   expect player.screen().text(1, 63, 17) == "ordered {order}"
@@ -398,7 +399,7 @@ test "the same keys play the same in both kinds of supper" (presses: Presses) {
 
 test "a picky supper's help keeps the ordinary advice, and adds orders, hot plates and points" {
   var player = Player.beginner()
-  player.app.has_color = each(true, false)
+  player.app.palette = each(Palette.all)
   (ordinary, ordinary_text) = (player.screen(), player.look())
   player.app.is_picky = true
   picky = player.look()
@@ -486,7 +487,7 @@ test "a wait ends with the fire, and w doesn't hurry the cutting" {
 
 test "w does nothing in the help or on a small screen, and isn't kept for later" {
   var player = Player.beginner()
-  player.app = App.new(7, true, each(true, false))
+  player.app = App.new(7, :true_color, each(true, false))
   presses = "w".repeat(10)
   _ = player.press("{presses} p{presses} ")
   player.session.resize((60, 20))
@@ -579,7 +580,7 @@ test "w cools the palms" {
 
 test "the pit offers w, and all its other keys" {
   var player = Player.at_seed_7(each(true, false))
-  player.app.has_color = each(true, false)
+  player.app.palette = each(Palette.all)
   (keys, rake) = each(("", "rake"), ("r", "lift the rake"))
   _ = player.press(keys)
   expect player.screen().text(22) == "Arrows move   Space probe   r {rake}   Enter dig   w wait 5 s"
@@ -589,7 +590,7 @@ test "the pit offers w, and all its other keys" {
 test "both kinds of help mention w, and fit on one page" {
   (is_picky, last_line) = each((false, "your free hand."), (true, "The best score is 50."))
   var player = Player.beginner()
-  player.app = App.new(7, each(true, false), is_picky)
+  player.app = App.new(7, each(Palette.all), is_picky)
   expect player.look().contains("Press w to wait: five seconds pass at once.")
   screen = player.screen()
   expect screen.text(0).starts_with("H O T") and screen.text(22).ends_with(last_line)
