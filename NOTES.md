@@ -26,6 +26,7 @@
 13. Time that passes by w does just what the same time would have done by the clock: to the fire,
     the potatoes, the readings, the palms and the score.
 14. On a terminal that keeps up, watching for a freeze changes nothing in how supper plays.
+15. With any number of colors, ash that's hot enough to cook well looks hotter than cool ash.
 
 ## Other rules
 - A potato belongs to one friend and goes to that friend's plate. Ada's is the nearest, and Esme's
@@ -75,6 +76,9 @@
 - In the pit there, ash at 140° or more is ░ and cooler ash is blank. Embers are █, and the stones
   and a found potato are ▒. Every patch shows its ash and any embers, whatever is on it, and a mark
   has a clear strip to itself.
+- In 256 colors, a patch's ash is gray below 140°, dark red from there, and bright red from 220°.
+  Embers are yellow, and a found potato is tan with dark letters. Here too every patch shows its ash
+  and any embers, whatever is on it, and a number of lumps has a dark cell to itself.
 - The game needn't be playable in color over a slow link.
 
 In picky suppers alone:

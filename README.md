@@ -128,9 +128,10 @@ as given the numbers that tune the game, such as how much cooking counts as fluf
 - **The last screen.** The names, the rings from skin to heart, the words and the score match the
   supper. Raw, fluffy and burnt look different, with or without color.
 - **The pit's screen.** It shows the readings, lumps, embers and heat. Without colors, ash at 140°
-  or more, cooler ash, embers and stones all look different. It gives away nothing about a potato
-  until the player probes on or beside it. The marks and the remark give a heart's heat only if it
-  was read within 2°.
+  or more, cooler ash, embers and stones all look different. In 256 colors, ash glows from 140° and
+  is brighter from 220°, embers and potatoes stand out, and marks can be read. The pit gives away
+  nothing about a potato until the player probes on or beside it. The marks and the remark give a
+  heart's heat only if it was read within 2°.
 - **The picky screens,** with or without color: the orders, initials, burnt layers, "hot" and "not
   hot", points, comments, verdict and help, and who orders what with seed 0.
 - **The advice** after three hasty tosses, and when it goes.

@@ -168,10 +168,10 @@ test "in 256 colors, ash that cooks well glows, cooler ash is gray, and burning 
   }
 }
 
-test "in 256 colors, found potatoes stand out from the glow" {
+test "in 256 colors, found potatoes stand out from the ash, hot or cool" {
   screen = pit_after_a_minute("\x1b[A \x1b[B\x1b[B ")
-  for down in [-1, 1] {
-    expect reds(screen, 0, down, :potato).size >= 16 and not reds(screen, 0, down, :glow).is_empty()
+  for (down, ash) in [(-1, Look.glow), (1, :gray)] {
+    expect reds(screen, 0, down, :potato).size >= 16 and not reds(screen, 0, down, ash).is_empty()
     expect screen.text(10 + 3 * down, 28, 6) == "?"
   }
 }

@@ -22,8 +22,19 @@ const stick_colors: [Rgb] = [0x6f9fd0, 0x9fc8c0, 0xffe9a0, 0xffb040, 0xff6a30, 0
 const lump_color = 0x9fd8ff
 pub const jacket = 0xa9743f
 
-// Without colors, ash is shaded from this heat up, and blank below it.
+// With 256 colors or none, ash looks hot from this heat up. With 256, it's brighter where it burns.
 const hot_ash = 140 * degree
+const burning_ash = 220 * degree
+
+// These are all among a terminal's 256 colors. A blend would be rounded to gray or olive.
+const plain_ember_colors: [Rgb] = [0xffaf00, 0xffd700, 0xffd75f, 0xffff87]
+const plain_jacket = 0xaf875f
+
+// The color of most of the ash, and of its flecks.
+fn plain_ash_colors(heat: Heat) -> (Rgb, Rgb) {
+  if heat >= burning_ash { return (0xd70000, 0xaf0000) }
+  if heat >= hot_ash { (0x870000, 0x5f0000) } else { (0x303030, 0x3a3a3a) }
+}
 
 // The fire's gauge is full at about the most embers that a supper starts with.
 const full_fire = 8 * full_heap
@@ -39,15 +50,15 @@ pub fn draw(edit picture: Picture, game: Supper, palette: Palette, picky: Orders
   draw_heading(edit picture, game.pit)
   draw_stones(edit picture, palette.has_color)
   for spot in all_spots {
-    if palette.has_color {
-      color_patch(edit picture, game, spot)
-    } else {
-      shade_patch(edit picture, game, spot)
+    match palette {
+      :true_color => color_patch(edit picture, game, spot)
+      :ansi256 => plain_patch(edit picture, game, spot)
+      :shades => shade_patch(edit picture, game, spot)
     }
 
     if game.is_probed(spot) {
-      draw_mark(edit picture, game, spot)
-      if picky is not none { draw_initial(edit picture, game, spot) }
+      draw_mark(edit picture, game, spot, palette)
+      if picky is not none { draw_initial(edit picture, game, spot, palette) }
     }
   }
 
@@ -81,9 +92,18 @@ pub fn draw_heading(edit picture: Picture, fire: Pit) {
   }
 }
 
-// A flickering ember. `ticks` changes it a few times a second.
+// How bright an ember is, from 0 to 1. `ticks` changes it a few times a second.
+fn flicker(x: Int, y: Int, ticks: Int) -> F64 {
+  0.6 * speckle(x, y, 1) + 0.4 * speckle(x, y, (ticks + x + 3 * y) / 7)
+}
+
 pub fn ember_color(x: Int, y: Int, ticks: Int) -> Rgb {
-  gradient(ember_colors, 0.6 * speckle(x, y, 1) + 0.4 * speckle(x, y, (ticks + x + 3 * y) / 7))
+  gradient(ember_colors, flicker(x, y, ticks))
+}
+
+fn plain_ember_color(x: Int, y: Int, ticks: Int) -> Rgb {
+  last = plain_ember_colors.size - 1
+  plain_ember_colors[(flicker(x, y, ticks) * F64(last + 1)).to_int_clamped(0, last)]
 }
 
 fn corner_of(spot: Spot) -> (Int, Int) {
@@ -160,6 +180,29 @@ fn color_patch(edit picture: Picture, game: Supper, spot: Spot) {
   }
 }
 
+// Draws a patch for a terminal with 256 colors. A letter's background blends its cell's two pixels,
+// so those are kept alike under the stick and the marks.
+fn plain_patch(edit picture: Picture, game: Supper, spot: Spot) {
+  (left, top) = corner_of(spot)
+  (ash, fleck) = plain_ash_colors(game.pit.heat_at(spot))
+  is_found = has_found_potato(game, spot)
+  picture.fill(left, top, (patch_size, patch_size), (x, y) => {
+    is_under_stick = spot == game.stick.spot and y / 2 != 1
+    is_tip = is_under_stick or y is 0 | 5
+    if is_found and (2 <= x <= 3 or (1 <= x <= 4 and not is_tip)) { return plain_jacket }
+    if is_under_stick { return ash }
+    if game.is_probed(spot) and (x, y / 2) == (3, 1) { return night }
+
+    // As without colors, one end of the middle row always shows the ash, and the other any embers.
+    if (x, y / 2) == (0, 1) { return ash }
+    if is_ember(game.pit, spot, x, y) or ((x, y) == (5, 2) and game.pit.embers_at(spot) > 0) {
+      return plain_ember_color(left + x, top + y, game.ticks)
+    }
+
+    if speckle(left + x, top + y) < 0.25 { fleck } else { ash }
+  })
+}
+
 // Draws a patch for a terminal without colors.
 fn shade_patch(edit picture: Picture, game: Supper, spot: Spot) {
   (left, top) = corner_of(spot)
@@ -183,11 +226,17 @@ fn ash_shade(heat: Heat) -> Rgb {
   if heat >= hot_ash { light_shade } else { night }
 }
 
-fn draw_mark(edit picture: Picture, game: Supper, spot: Spot) {
+// White would be faint on the plain jacket.
+fn potato_ink(palette: Palette) -> Rgb {
+  if palette is :ansi256 { night } else { 0xffffff }
+}
+
+fn draw_mark(edit picture: Picture, game: Supper, spot: Spot, palette: Palette) {
   (left, top) = corner_of(spot)
   lumps = game.lumps_around(spot)
   (text, color) = if has_found_potato(game, spot) {
-    (if game.reading_at(spot) is some(last) { "{degrees(last)}°" } else { "?" }, 0xffffff)
+    reading = if game.reading_at(spot) is some(last) { "{degrees(last)}°" } else { "?" }
+    (reading, potato_ink(palette))
   } else if lumps > 0 {
     ("{lumps}", lump_color)
   } else {
@@ -198,11 +247,12 @@ fn draw_mark(edit picture: Picture, game: Supper, spot: Spot) {
 }
 
 // It's above the mark, and beside the pixel that any embers light.
-fn draw_initial(edit picture: Picture, game: Supper, spot: Spot) {
+fn draw_initial(edit picture: Picture, game: Supper, spot: Spot, palette: Palette) {
   owner = game.owner_at(:buried(spot)) else return
   (left, top) = corner_of(spot)
-  picture.fill(left + 3, top, (1, 2), (_, _) => mix(jacket, night, 0.3))
-  picture.write(left + 3, top / 2, owner.title.first_bytes(1), 0xffffff)
+  paper = if palette is :ansi256 { plain_jacket } else { mix(jacket, night, 0.3) }
+  picture.fill(left + 3, top, (1, 2), (_, _) => paper)
+  picture.write(left + 3, top / 2, owner.title.first_bytes(1), potato_ink(palette))
 }
 
 // Each pixel of the stick is ten degrees.
