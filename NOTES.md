@@ -1,11 +1,5 @@
 # Notes
 
-## Open questions
-- What should w do on a walk that won't reach the plate without another toss? Five seconds of
-  pressing nothing would drop the potato with its full gauge never shown, against rule 3. So there
-  the wait stops one tick before the gauge fills, and w does nothing more until a toss or the drop.
-  That leaves the usual 0.45 s to toss. Ignoring w on such a walk would also keep the rule.
-
 ## Rules that must always hold
 1. Each layer of a potato cooks by the heat that reached it, and heat gets there only through the
    layers around it. That holds in resting too.
@@ -66,6 +60,8 @@
   terminal is frozen. Keys that come before those answers are lost.
 - Each press of w passes five seconds, even on a walk that reaches its plate in that time. If supper
   ends first, so does the wait, and the cutting starts from the first potato at its usual pace.
+- On a walk that won't reach the plate without another toss, w stops one tick before the gauge fills,
+  and does nothing more until a toss or the drop. That leaves the usual 0.45 s to toss.
 - While time is stopped, and once supper has ended, w does nothing and isn't kept for later. For w,
   a frozen terminal is back 50 ms after it has caught up. A press during a shorter delay counts.
 - After the count, n takes the next seed and keeps the kind of supper, and k keeps the seed and
