@@ -43,7 +43,7 @@ This works in an ordinary terminal, over ssh and in a local tmux.
 
 Sometimes the game can't tell. Then it plays at its usual pace, and a potato can drop unseen:
 - **The terminal has never answered,** as with a bare pseudo-terminal. Time then stops only once the
-  buffers are full. In color that takes a few frames, but without colors it can take minutes.
+  buffers are full. In color that takes a few frames, but without colors half a minute or more.
 - **Something nearer answers for the screen that you see,** as tmux, screen and mosh do. The game
   notices if tmux itself freezes, but not the window that tmux is in, or an ssh link to a remote
   tmux that holds frames back.
