@@ -47,7 +47,7 @@
 - Time stands just before a drop until the terminal has answered for 0.45 s with the full gauge on
   it. So on a link the gauge shows full for a round trip longer, and a toss in the 0.45 s counts.
 - If the terminal is silent for more than a tick in that time, the 0.45 s starts again. That happens
-  for every freeze, but only three times in one warning for a silence under half a second.
+  for every freeze, but only four times in one warning for a silence under half a second.
 - A toss is hasty if it comes fewer than five steps after the lift or the last toss. From the third
   hasty toss in a row, the walk advises holding on longer, until five steps pass without a toss or
   the walk ends. A key that's pressed while the potato is in the air isn't a toss.
@@ -60,8 +60,8 @@
   terminal is frozen. Keys that come before those answers are lost.
 - Each press of w passes five seconds, even on a walk that reaches its plate in that time. If supper
   ends first, so does the wait, and the cutting starts from the first potato at its usual pace.
-- On a walk that won't reach the plate without another toss, w stops one tick before the gauge fills,
-  and does nothing more until a toss or the drop. That leaves the usual 0.45 s to toss.
+- On a walk that won't reach the plate without another toss, w stops one tick before the gauge
+  fills, and does nothing more until a toss or the drop. That leaves the usual 0.45 s to toss.
 - While time is stopped, and once supper has ended, w does nothing and isn't kept for later. For w,
   a frozen terminal is back 50 ms after it has caught up. A press during a shorter delay counts.
 - After the count, n takes the next seed and keeps the kind of supper, and k keeps the seed and

@@ -38,8 +38,8 @@ supper, and k lights the same fire afresh as the other kind, ordinary or picky.
 ## If the terminal freezes
 The game keeps asking the terminal where its cursor is. If the answers stop or fall far behind, time
 stops within a second, with or without colors, and w does nothing until they're back. No potato
-drops until the terminal has shown its full gauge for 0.45 s, and a freeze starts that time again.
-This works in an ordinary terminal, over ssh and in a local tmux.
+drops until the terminal has shown its full gauge for 0.45 s, and a freeze of over 0.1 s starts that
+time again. This works in an ordinary terminal, over ssh and in a local tmux.
 
 Sometimes the game can't tell. Then it plays at its usual pace, and a potato can drop unseen:
 - **The terminal has never answered,** as with a bare pseudo-terminal. Time then stops only once the
@@ -123,8 +123,8 @@ as given the numbers that tune the game, such as how much cooking counts as fluf
 ## What's only tested
 - **The walk's screen.** Each gauge is under its own hand. The terminal is sent nine frames, or
   0.45 s, of a full gauge before a drop, even across a pause, a resize or a frozen terminal.
-- **Freezes.** On a terminal that answers, at most a second of supper passes in one, and a full gauge
-  shows for 0.45 s after it. A silent or distant terminal keeps the usual pace.
+- **Freezes.** On a terminal that answers, at most a second of supper passes in one, and a full
+  gauge shows for 0.45 s after it. A silent or distant terminal keeps the usual pace.
 - **The last screen.** The names, the rings from skin to heart, the words and the score match the
   supper. Raw, fluffy and burnt look different, with or without color.
 - **The pit's screen.** It shows the readings, lumps, embers and heat. Without colors, ash at 140°

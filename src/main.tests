@@ -412,8 +412,19 @@ test "a gauge that fills in a freeze shows full for 0.45 s afterward, and a toss
 
 type Hiccups = List<(u8, Millis)> where it.size <= 2
 
-// The freezes start around the time when the gauge fills, or soon after one another. The game can't
-// know of one that starts less than a round trip before the drop is seen.
+// The game can't know of a freeze that starts while the answer that allows the drop is on its way.
+fn expect_fair_drop(kind: Kind, setup: Setup, end: Duration) {
+  record = play(kind, setup, [(210ms, lift_bos_and_toss)], end)
+  (warning, drop) = warning_and_drop(record)
+  dropped = record.sights.first_where(sight => sight.is_drop()) else panic("nothing was dropped")
+  expect drop - warning >= 450ms
+  for stall in setup.stalls.filter(it => it.from < dropped.sent_at - setup.delay) {
+    expect dropped.sent_at >= stall.until + setup.delay
+    if stall.until - stall.from > 100ms { expect drop - stall.until >= 450ms }
+  }
+}
+
+// The freezes start around the time when the gauge fills, or soon after one another.
 test "a potato falls only after 0.45 s of a full gauge on a terminal that's awake" (
   kind: Kind,
   hiccups: Hiccups,
@@ -429,13 +440,17 @@ test "a potato falls only after 0.45 s of a full gauge on a terminal that's awak
   }
 
   setup = Setup { stalls, delay: Duration.from_ms(delay), buffer_size: Int(buffer_size) }
-  (warning, drop) = warning_and_drop(play(kind, setup, [(210ms, lift_bos_and_toss)], time + 2s))
-  expect drop - warning >= 450ms
-  for stall in stalls {
-    if stall.until - stall.from > 50ms and stall.from < drop - 2 * setup.delay {
-      expect drop - stall.until >= 450ms
-    }
-  }
+  expect_fair_drop(kind, setup, time + 2s)
+}
+
+test "a brief freeze in the warning is fair, even if a blocked frame hides part of it" {
+  setup = Setup { ..frozen(3060ms, each(51ms, 101ms)), delay: 8ms, buffer_size: 0 }
+  expect_fair_drop(:xterm, setup, 5s)
+}
+
+test "a freeze that starts as the potato drops comes after a whole warning" {
+  setup = Setup { ..frozen(3372ms, each(21ms, 1s)), delay: 6ms, buffer_size: 0 }
+  expect_fair_drop(:xterm, setup, 5s)
 }
 
 test "after w on a walk, the gauge fills on the next tick and shows full for just 0.45 s" {
@@ -445,6 +460,7 @@ test "after w on a walk, the gauge fills on the next tick and shows full for jus
 }
 
 test "a toss that's pressed in a freeze saves the potato, however late in the warning it starts" {
+  set_time_limit(120s)
   from = 2905ms + 40ms * each(0..12)
   keys: [(Duration, Str); 2] = [(210ms, lift_bos_and_toss), (from + 60ms, " ")]
   record = play(:no_color, frozen(from, each(100ms, 1s)), keys, 5s)

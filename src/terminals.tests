@@ -17,7 +17,7 @@ pub data Setup {
 }
 
 // What the player sees from this time on. `lit` is the cells of the fuller gauge.
-pub data Sight { at: Duration, line: Text, lit: Int }
+pub data Sight { at: Duration, sent_at: Duration, line: Text, lit: Int }
 
 pub fn Sight.is_warning(self) -> Bool { @lit == 20 and @line.contains("OW! TOSS!") }
 pub fn Sight.is_drop(self) -> Bool { @line.ends_with("rolls away into the dirt.") }
@@ -57,7 +57,7 @@ fn FarEnd.show(edit self, bytes: [u8]) -> Duration {
 
   screen = Screen.of(@pane.frame(0))
   lit = screen.gauges().map(gauge => gauge.lit).max() else 0
-  @sights.push(Sight { at, line: screen.text(20), lit })
+  @sights.push(Sight { at, sent_at: @now(), line: screen.text(20), lit })
 
   @buffered = if at == arrival { 0 } else { @buffered + bytes.size }
   if @buffered > @setup.buffer_size { at - arrival } else { 0s }

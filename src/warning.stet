@@ -8,8 +8,9 @@ import ./supper { ticks_per_second }
 const tick = 1s / ticks_per_second
 const time_to_toss = tick * (wince_ticks + 1)
 
-// A link that always brings its answers in bunches mustn't put off the drop forever.
-const max_hiccups = 3
+// A link that always brings its answers in bunches mustn't put off the drop forever. One freeze
+// can count twice, since no answers are read while a frame is blocked.
+const max_hiccups = 4
 
 pub type Warning {
   // The number of the first question after the gauge was drawn, or none while it's out of sight.
