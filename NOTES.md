@@ -63,7 +63,8 @@
 - On a walk that won't reach the plate without another toss, w stops one tick before the gauge
   fills, and does nothing more until a toss or the drop. That leaves the usual 0.45 s to toss.
 - While time is stopped, and once supper has ended, w does nothing and isn't kept for later. For w,
-  a frozen terminal is back 50 ms after it has caught up. A press during a shorter delay counts.
+  a frozen terminal is back 50 ms after it has caught up, or a round trip more if it blocked a
+  frame. A press during a shorter delay counts.
 - After the count, n takes the next seed and keeps the kind of supper, and k keeps the seed and
   takes the other kind. Either fire starts at once, without the help. Elsewhere k does nothing.
 - The last screen shows the seed, with "picky" beside it for a picky supper.

@@ -68,8 +68,12 @@ fn Watch.begin(edit self) {
 
 fn Watch.end(edit self, start: MonotonicTime, now: MonotonicTime) {
   @pending -= 1
-  if now - start >= shortest_freeze { @backlog_time_left = time_to_read_backlog }
   @warning.note_frame(now - start, now)
+
+  // A link may take the frame as much as a round trip before it brings the keys.
+  if now - start >= shortest_freeze {
+    @backlog_time_left = time_to_read_backlog + (@questions.round_trip else 0s)
+  }
 }
 
 fn Watch.note_read(
@@ -80,7 +84,10 @@ fn Watch.note_read(
   has_room: Bool,
 ) {
   if @backlog_time_left > 0s { @backlog_time_left -= now - start }
-  if @questions.is_frozen(now) { @backlog_time_left = time_to_read_backlog }
+  if @questions.is_frozen(now) {
+    @backlog_time_left = max(@backlog_time_left, time_to_read_backlog)
+  }
+
   @had_room = has_room
 
   @input.push(bytes)

@@ -381,6 +381,11 @@ test "at most a second of supper passes in any freeze, on any terminal that answ
   expect play(kind, setup, keys, time + 700ms).supper_time <= most
 }
 
+test "w isn't kept from a freeze that blocks a frame while an answer is on its way" {
+  setup = Setup { ..frozen(800ms, 1001ms), delay: each(28ms, 60ms, 100ms), buffer_size: 0 }
+  expect play(:ansi256, setup, [(210ms, probe_bos), (1800ms, "w")], 2500ms).supper_time <= 2400ms
+}
+
 // The other side of that rule: stopping time must cost nothing where there's no freeze.
 test "supper keeps its pace on a terminal that's silent, or far away" {
   kind = each(Kind.no_color, :ansi256)

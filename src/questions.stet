@@ -26,7 +26,7 @@ pub type Questions {
   // Those with no answer yet, oldest first.
   open: List<Question> = [],
   // The time that the quickest answer took. It's none if the terminal has never answered.
-  round_trip: Duration? = none,
+  pub readonly round_trip: Duration? = none,
   last_asked_at: MonotonicTime = MonotonicTime.distant_past(),
   last_answer_at: MonotonicTime = MonotonicTime.distant_past(),
 }
