@@ -32,7 +32,7 @@ fn run_view(edit app: App) -> ui.Ending {
 }
 
 // Takes over the terminal, runs the view until it ends, and then puts the terminal back.
-fn run_on_screen(edit app: App) -> ui.Ending {
+pub fn run_on_screen(edit app: App) -> ui.Ending {
   (ending, received) = terminal.full_screen(time_to_stop, screen => {
     with ScreenIo = screen.io() {
       outcome = tasks.cancel_when(() => run_view(edit app), display.keep_asking)
@@ -54,9 +54,14 @@ fn palette() -> Palette {
   }
 }
 
+// The sitting that the command line and the environment ask for.
+pub fn new_app() -> App {
+  options = cli.read<Options>("supper")
+  App.new(options.seed else Random.below(1_000_000), palette(), options.picky)
+}
+
 fn main() -> u8 {
-  options = cli.read<Options>("supper") catch e { return cli.report(e) }
-  var app = App.new(options.seed else Random.below(1_000_000), palette(), options.picky)
+  var app = new_app() catch e { return cli.report(e) }
   ending = run_on_screen(edit app) catch e {
     return io.report(1, "supper: can't use the terminal: {e}")
   }

@@ -1,13 +1,11 @@
 // These tests run the real main on a fake terminal. Time is simulated, so waiting takes no time.
-import sim
 import sockets { FakeSignals }
 import system { FakeEnv, FakeLog, FakeStdin, FakeStdout }
-import tasks
 import unix { FakeTerminal }
-import extra/tui
 import ./pit { Spot }
 import ./screens { Look, Screen, channels, look_of }
-import ./terminals { Far, FarEnd, Link, Setup, Sight, Stall }
+import ./sittings { Colors, Record, lift_bos_and_toss, play, probe_bos }
+import ./terminals { Setup, Stall, bare_terminal, frozen, stalls_after }
 
 with Env = FakeEnv.new(),
   Log = FakeLog.new(),
@@ -78,45 +76,25 @@ test "pictures are in shades just if the terminal has too few colors, or NO_COLO
   expect Stdout.out.contains("░") == has_shades and Stdout.out.contains("▀") != has_shades
 }
 
-// Runs the program, leaves the help, and returns the first frame of the pit.
-fn first_look_at_pit() -> Screen {
-  run_as_written()
-  Stdin.after(100ms, " ")
-  Stdin.after(600ms, "q")
-  expect main() == 0
-
-  var pane = tui.Pane.new(80, 24, 0)
-  for call in Stdout.write_unbuffered.calls {
-    _ = pane.push(call.args.data)
-    if pane.frame(0).text().contains("Still buried") { break }
-  }
-
-  Screen.of(pane.frame(0))
-}
-
 test "--picky lists the seed's orders in place of hungry" {
   (seed, listed) = each(
     ("7", "fluffy, charred, crispy, fluffy, crispy"),
     ("-1", "crispy, fluffy, crispy, fluffy, charred"),
   )
 
-  Env.arguments = ["--picky", "--seed", seed]
-  expect first_look_at_pit().friends() == listed
+  record = play(:xterm, Setup {}, [], 600ms, "--picky --seed {seed}")
+  expect record.screen_at(100ms).friends() == listed
 }
 
 test "--picky needs no seed" {
-  Env.arguments = ["--picky"]
-  expect first_look_at_pit().friends().count("charred") == 1
+  expect play(:xterm, Setup {}, [], 600ms, "--picky").screen_at(100ms).friends().count("charred")
+    == 1
 }
 
 test "without colors, hot ash, cooler ash, embers and stones all look different" {
-  Env.arguments = ["--seed", "7"]
-  (term, no_color) = each(("xterm-256color", true), ("xterm", false))
-  Env.vars["TERM"] = term
-  if no_color { Env.vars["NO_COLOR"] = "1" }
+  screen = play(each(:no_color, :xterm), Setup {}, [], 600ms).screen_at(100ms)
 
   // The stick starts in column 4. Column 5 is at about 150°, and column 2 at about 87°.
-  screen = first_look_at_pit()
   hot = Set.of(screen.patch(Spot { column: 5, row: 2 }))
   cool = Set.of(screen.patch(Spot { column: 2, row: 2 }))
   stones = Set.of(screen.stones())
@@ -126,22 +104,9 @@ test "without colors, hot ash, cooler ash, embers and stones all look different"
   expect not hot.union(cool).union(stones).has_all(heap)
 }
 
-// Plays seed 7 in 256 colors, waits for a minute, presses these keys and returns the screen.
+// The pit in 256 colors, after a minute's wait and then these keys.
 fn pit_after_a_minute(keys: Str) -> Screen {
-  run_as_written()
-  Env.arguments = ["--seed", "7"]
-  Env.vars["TERM"] = "xterm-256color"
-  Stdin.after(100ms, " {"w".repeat(12)}{keys}")
-  Stdin.after(600ms, "q")
-  expect main() == 0
-
-  var pane = tui.Pane.new(80, 24, 0), screen = Screen.of(pane.frame(0))
-  for call in Stdout.write_unbuffered.calls {
-    _ = pane.push(call.args.data)
-    if pane.frame(0).text().contains("Arrows move") { screen = Screen.of(pane.frame(0)) }
-  }
-
-  screen
+  play(:ansi256, Setup {}, [(100ms, "{"w".repeat(12)}{keys}")], 600ms).screen_at(599ms)
 }
 
 // How red each pixel is that looks like this, in the patch that's this far from the start.
@@ -176,42 +141,20 @@ test "in 256 colors, found potatoes stand out from the ash, hot or cool" {
   }
 }
 
-// A terminal that takes no output during its stalls, and never answers.
-type StallingTerminal { start: MonotonicTime, stalls: List<Stall> }
+// Digs up Esme's potato with seed 1, tosses it and holds on.
+const lift_esmes_and_toss: [(Duration, Str)] = [
+  (110ms, "\x1b[B\x1b[C"),
+  (220ms, "\r"),
+  (330ms, " "),
+]
 
-StallingTerminal is Stdout {
-  forward write, flush
-
-  fn write_unbuffered(self, bytes: [u8], more_ms: Int) -> Stdout.write_unbuffered {
-    for stall in @stalls {
-      now = Clock.monotonic() - @start
-      if stall.from <= now < stall.until { _ = tasks.sleep(stall.until - now) }
-    }
-
-    Stdout.write_unbuffered(bytes, more_ms)
-  }
-}
-
-// Digs up Esme's potato, tosses it and holds on. Returns how many frames in a row the terminal got
-// with a full gauge under the potato just before it fell, or none if it didn't fall.
-fn warnings_before_drop(stalls: List<Stall>, time_to_quit: Duration) -> Int? {
-  run_as_written()
-  Env.arguments = ["--seed", "1"]
-  Env.vars["TERM"] = "xterm-256color"
-  Env.vars["COLORTERM"] = "truecolor"
-  Stdin.after(110ms, " \x1b[B\x1b[C")
-  Stdin.after(220ms, "\r")
-  Stdin.after(330ms, " ")
-  Stdin.after(time_to_quit, "q")
-  with Stdout = StallingTerminal { start: Clock.monotonic(), stalls } { expect main() == 0 }
-
-  var pane = tui.Pane.new(80, 24, 0), warnings = 0
-  for call in Stdout.write_unbuffered.calls {
-    if call.args.data.ends_with("\x1b[6n") { continue }  // A question isn't a frame.
-    _ = pane.push(call.args.data)
-    screen = Screen.of(pane.frame(0))
-    if screen.text(18).ends_with("Esme  dropped") { return warnings }
-    is_warned = screen.gauge_under_potato() is some(gauge) and gauge.is_full()
+// How many frames in a row had a full gauge under Esme's potato just before it fell, or none if it
+// didn't fall.
+fn warnings_before_drop(record: Record) -> Int? {
+  var warnings = 0
+  for sight in record.sights {
+    if sight.screen.text(18).ends_with("Esme  dropped") { return warnings }
+    is_warned = sight.screen.gauge_under_potato() is some(gauge) and gauge.is_full()
     warnings = if is_warned { warnings + 1 } else { 0 }
   }
 
@@ -220,7 +163,8 @@ fn warnings_before_drop(stalls: List<Stall>, time_to_quit: Duration) -> Int? {
 
 test "a potato isn't dropped behind a frozen screen" {
   stalls: List<Stall> = each([], [Stall { from: 1s, until: 6s }])
-  expect warnings_before_drop(stalls, 9s) == 9
+  record = play(:true_color, bare_terminal(stalls), lift_esmes_and_toss, 9s, "--seed 1")
+  expect warnings_before_drop(record) == 9
 }
 
 type Millis = Int where 0 <= it <= 3000
@@ -233,46 +177,28 @@ test "however the terminal stalls, it gets nine frames of warning" (
   space: Millis,
 ) {
   set_time_limit(120s)
-  var stalls = List<Stall>(), time = 120ms
-  for (before, length) in freezes {
-    from = time + Duration.from_ms(before)
-    time = from + Duration.from_ms(length)
-    stalls.push(Stall { from, until: time })
-  }
-
-  Stdin.after(400ms + Duration.from_ms(space), " ")
-  expect warnings_before_drop(stalls, 7s + stalls.sum(stall => stall.until - stall.from)) == 9
+  stalls = stalls_after(120ms, freezes.map(((before, length)) => (1ms * before, 1ms * length)))
+  keys = lift_esmes_and_toss + [(400ms + 1ms * space, " ")]
+  end = 7s + stalls.sum(stall => stall.length())
+  expect warnings_before_drop(play(:true_color, bare_terminal(stalls), keys, end, "--seed 1")) == 9
 }
 
-// Probes Bo's potato, presses w at each of these times, and returns the remark after three seconds.
-// By then the heart is at 15° with no wait, about 18° after one and about 47° after three.
-fn remark_after_waits(presses: [Duration], stalls: List<Stall>) -> Text {
-  run_as_written()
-  Env.arguments = ["--seed", "7"]
-  Env.vars["TERM"] = "xterm-256color"
-  Stdin.after(110ms, " \x1b[A ")
-  for time in presses { Stdin.after(time, "w") }
-  Stdin.after(3s, "q")
-  with Stdout = StallingTerminal { start: Clock.monotonic(), stalls } { expect main() == 0 }
-
-  var pane = tui.Pane.new(80, 24, 0), remark = ""
-  for call in Stdout.write_unbuffered.calls {
-    _ = pane.push(call.args.data)
-    line = Screen.of(pane.frame(0)).text(20)
-    if line.starts_with("Thunk!") { remark = line }
-  }
-
-  remark
+// Probes Bo's potato, presses w at each of these times, and returns its heart's heat after three
+// seconds. By then that's 15° with no wait, about 18° after one and about 47° after three.
+fn heart_after_waits(presses: [Duration], stalls: List<Stall>) -> Int {
+  var keys: List<(Duration, Str)> = [(110ms, probe_bos)]
+  for time in presses { keys.push((time, "w")) }
+  play(:ansi256, bare_terminal(stalls), keys, 3s).heart_at(2999ms)
 }
 
 test "w isn't kept from a frozen terminal, and works again afterward" {
   freeze = Stall { from: 1s, until: 1600ms }
-  expect remark_after_waits([1100ms, 1300ms, 1590ms, 1700ms], [freeze]).contains("18° at its heart")
+  expect heart_after_waits([1100ms, 1300ms, 1590ms, 1700ms], [freeze]) == 18
 }
 
 test "each w counts on a terminal that's only slow to take a frame" {
   hiccup = Stall { from: 1s, until: 1200ms }
-  expect remark_after_waits([1005ms, 1050ms, 1100ms], [hiccup]).contains("47° at its heart")
+  expect heart_after_waits([1005ms, 1050ms, 1100ms], [hiccup]) == 47
 }
 
 // The signal that announces a new size can come after a key that's pressed at that size.
@@ -281,75 +207,26 @@ test "w isn't kept from a terminal that was too small, and works again afterward
   Signals.after(each(1020ms, 1030ms), :winch)
   Terminal.after(2s, 80, 24)
   Signals.after(2s, :winch)
-  expect remark_after_waits([1025ms, 1500ms, 1990ms, 2100ms], []).contains("17° at its heart")
-}
-
-table Kind   | term: Str        | setting: Str? {
-  no_color   | "xterm-256color" | "NO_COLOR"
-  xterm      | "xterm"          | none
-  ansi256    | "xterm-256color" | none
-  true_color | "xterm-256color" | "COLORTERM"
-}
-
-// What the player saw, how much of the supper passed, and what was left for the shell to read.
-data Record { sights: List<Sight>, supper_time: Duration, unread: List<u8> }
-
-// Plays seed 7 on this terminal. Space closes the help at 100 ms, and q comes at `end`.
-fn play(kind: Kind, setup: Setup, keys: [(Duration, Str)], end: Duration) -> Record {
-  run_as_written()
-  sim.set_max_delay(0ms)
-  Env.vars["TERM"] = kind.term
-  if kind.setting is some(name) { Env.vars[name] = "truecolor" }
-  var app = App.new(7, palette())
-  with Far = FarEnd.new(setup), Stdin = Link {}, Stdout = Link {} {
-    Far.press(100ms, " ")
-    for (time, pressed) in keys { Far.press(time, pressed) }
-    Far.press(end, "q")
-    expect run_on_screen(edit app) is :quit and Log.lines.is_empty()
-    Record { sights: Far.seen(), supper_time: 50ms * app.game.ticks, unread: Far.unread() }
-  }
-}
-
-const probe_bos = "\x1b[A "
-const lift_bos_and_toss = "\x1b[A\r "
-
-fn frozen(from: Duration, length: Duration) -> Setup {
-  Setup { stalls: [Stall { from, until: from + length }] }
-}
-
-fn sight_at(record: Record, time: Duration) -> Sight {
-  record.sights.last_where(sight => sight.at <= time) else panic("nothing was shown yet")
-}
-
-fn heart_at(record: Record, time: Duration) -> Int {
-  word = sight_at(record, time).line.words().get(4) else panic("there's no remark")
-  word.trim_suffix("°").to_int() else panic("the remark gives no heat")
-}
-
-// When the player first saw a full gauge under the potato, and then its drop.
-fn warning_and_drop(record: Record) -> (Duration, Duration) {
-  warning = record.sights.first_where(sight => sight.is_warning()) else panic("no gauge filled")
-  drop = record.sights.first_where(sight => sight.is_drop()) else panic("nothing was dropped")
-  (warning.at, drop.at)
+  expect heart_after_waits([1025ms, 1500ms, 1990ms, 2100ms], []) == 17
 }
 
 test "without colors, a potato stays in the hand through a freeze" {
   record = play(each(:no_color, :xterm), frozen(1710ms, 5s), [(210ms, lift_bos_and_toss)], 9s)
-  expect sight_at(record, 1710ms).lit == 10 and 10 <= sight_at(record, 6750ms).lit < 20
-  (warning, drop) = warning_and_drop(record)
+  expect record.sight_at(1710ms).lit() == 10 and 10 <= record.sight_at(6750ms).lit() < 20
+  (warning, drop) = record.warning_and_drop()
   expect drop - warning == 450ms
 }
 
 test "without colors, a potato doesn't cook through a freeze" {
   record = play(:no_color, frozen(1210ms, 30s), [(210ms, probe_bos)], 32s)
-  expect heart_at(record, 31.5s) < 20
+  expect record.heart_at(31.5s) < 20
 }
 
 test "without colors, w isn't kept from a freeze, and works again afterward" {
   var keys: List<(Duration, Str)> = [(210ms, probe_bos), (6210ms, "wwwwww")]
   for press in 0..6 { keys.push((3300ms + 300ms * press, "w")) }
   record = play(:no_color, frozen(1210ms, 4s), keys, 7s)
-  expect heart_at(record, 6200ms) < 20 and heart_at(record, 6500ms) >= 90
+  expect record.heart_at(6200ms) < 20 and record.heart_at(6500ms) >= 90
 }
 
 type LinkDelay = Int where 0 <= it <= 100
@@ -357,7 +234,7 @@ type Outages = List<(Millis, Millis)> where 1 <= it.size <= 2
 
 // Each outage is a time of play and then a freeze, with w pressed all through its later part.
 test "at most a second of supper passes in any freeze, on any terminal that answers" (
-  kind: Kind,
+  colors: Colors,
   outages: Outages,
   delay: LinkDelay,
   buffer_size: u16,
@@ -367,18 +244,15 @@ test "at most a second of supper passes in any freeze, on any terminal that answ
   var keys: List<(Duration, Str)> = [
     (210ms, if is_walking { lift_bos_and_toss } else { probe_bos }),
   ]
-  var stalls = List<Stall>(), time = 400ms, most = 1s
-  for (before, length) in outages {
-    from = time + 400ms + Duration.from_ms(before / 4)
-    until = from + Duration.from_ms(length)
-    stalls.push(Stall { from, until })
-    for ms in 1000..length by 250 { keys.push((from + Duration.from_ms(ms), "w")) }
-    most += from - time + min(until - from, 1s)
-    time = until
+  spells = outages.map(((before, length)) => (400ms + 1ms * (before / 4), 1ms * length))
+  stalls = stalls_after(400ms, spells)
+  for stall in stalls {
+    for ms in 1000..stall.length().ms() by 250 { keys.push((stall.from + 1ms * ms, "w")) }
   }
 
-  setup = Setup { stalls, delay: Duration.from_ms(delay), buffer_size: Int(buffer_size) }
-  expect play(kind, setup, keys, time + 700ms).supper_time <= most
+  setup = Setup { stalls, delay: 1ms * delay, buffer_size: Int(buffer_size) }
+  most = 1s + spells.sum(((before, length)) => before + min(length, 1s))
+  expect play(colors, setup, keys, stalls[stalls.size - 1].until + 700ms).supper_time <= most
 }
 
 test "w isn't kept from a freeze that blocks a frame while an answer is on its way" {
@@ -388,10 +262,10 @@ test "w isn't kept from a freeze that blocks a frame while an answer is on its w
 
 // The other side of that rule: stopping time must cost nothing where there's no freeze.
 test "supper keeps its pace on a terminal that's silent, or far away" {
-  kind = each(Kind.no_color, :ansi256)
+  colors = each(Colors.no_color, :ansi256)
   setup = each(Setup {}, Setup { answers: false }, Setup { delay: 100ms }, Setup { delay: 400ms })
-  record = play(kind, setup, [(210ms, probe_bos), (2510ms, "wwwww")], 5110ms)
-  expect record.supper_time == 30s and heart_at(record, 6s) == 90
+  record = play(colors, setup, [(210ms, probe_bos), (2510ms, "wwwww")], 5110ms)
+  expect record.supper_time == 30s and record.heart_at(6s) == 90
 }
 
 test "no answer is left to be typed at the shell, however soon the player quits" {
@@ -404,48 +278,43 @@ const nearly_full_at = 2810ms
 
 test "a gauge that fills in a freeze shows full for 0.45 s afterward, and a toss saves the potato" {
   set_time_limit(120s)
-  (kind, length) = (each(Kind.true_color, :ansi256, :no_color), each(300ms, 1s, 5s))
+  (colors, length) = (each(Colors.true_color, :ansi256, :no_color), each(300ms, 1s, 5s))
   (setup, back) = (frozen(nearly_full_at, length), nearly_full_at + length)
-  record = play(kind, setup, [(210ms, lift_bos_and_toss)], back + 1s)
-  (warning, drop) = warning_and_drop(record)
-  expect sight_at(record, nearly_full_at).lit == 19 and warning >= back
+  record = play(colors, setup, [(210ms, lift_bos_and_toss)], back + 1s)
+  (warning, drop) = record.warning_and_drop()
+  expect record.sight_at(nearly_full_at).lit() == 19 and warning >= back
   expect drop - warning >= 450ms
 
-  tossed = play(kind, setup, [(210ms, lift_bos_and_toss), (warning + 300ms, " ")], back + 1s)
-  expect not tossed.sights.any(sight => sight.is_drop())
+  tossed = play(colors, setup, [(210ms, lift_bos_and_toss), (warning + 300ms, " ")], back + 1s)
+  expect not tossed.has_drop()
 }
 
 type Hiccups = List<(u8, Millis)> where it.size <= 2
 
 // The game can't know of a freeze that starts while the answer that allows the drop is on its way.
-fn expect_fair_drop(kind: Kind, setup: Setup, end: Duration) {
-  record = play(kind, setup, [(210ms, lift_bos_and_toss)], end)
-  (warning, drop) = warning_and_drop(record)
-  dropped = record.sights.first_where(sight => sight.is_drop()) else panic("nothing was dropped")
+fn expect_fair_drop(colors: Colors, setup: Setup, end: Duration) {
+  record = play(colors, setup, [(210ms, lift_bos_and_toss)], end)
+  (warning, drop) = record.warning_and_drop()
+  dropped = record.drop()
   expect drop - warning >= 450ms
   for stall in setup.stalls.filter(it => it.from < dropped.sent_at - setup.delay) {
     expect dropped.sent_at >= stall.until + setup.delay
-    if stall.until - stall.from > 100ms { expect drop - stall.until >= 450ms }
+    if stall.length() > 100ms { expect drop - stall.until >= 450ms }
   }
 }
 
 // The freezes start around the time when the gauge fills, or soon after one another.
 test "a potato falls only after 0.45 s of a full gauge on a terminal that's awake" (
-  kind: Kind,
+  colors: Colors,
   hiccups: Hiccups,
   delay: LinkDelay,
   buffer_size: u16,
 ) {
   set_time_limit(120s)
-  var stalls = List<Stall>(), time = 2700ms
-  for (before, length) in hiccups {
-    from = time + 4ms * Int(before)
-    time = from + Duration.from_ms(length / 3)
-    stalls.push(Stall { from, until: time })
-  }
-
-  setup = Setup { stalls, delay: Duration.from_ms(delay), buffer_size: Int(buffer_size) }
-  expect_fair_drop(kind, setup, time + 2s)
+  spells = hiccups.map(((before, length)) => (4ms * Int(before), 1ms * (length / 3)))
+  stalls = stalls_after(2700ms, spells)
+  setup = Setup { stalls, delay: 1ms * delay, buffer_size: Int(buffer_size) }
+  expect_fair_drop(colors, setup, (stalls.last()?.until else 2700ms) + 2s)
 }
 
 test "a brief freeze in the warning is fair, even if a blocked frame hides part of it" {
@@ -459,9 +328,9 @@ test "a freeze that starts as the potato drops comes after a whole warning" {
 }
 
 test "after w on a walk, the gauge fills on the next tick and shows full for just 0.45 s" {
-  (kind, setup) = (each(Kind.no_color, :true_color), Setup { answers: each(true, false) })
-  record = play(kind, setup, [(210ms, "\x1b[B\r "), (810ms, "w")], 2s)
-  expect warning_and_drop(record) == (850ms, 1300ms)
+  (colors, setup) = (each(Colors.no_color, :true_color), Setup { answers: each(true, false) })
+  record = play(colors, setup, [(210ms, "\x1b[B\r "), (810ms, "w")], 2s)
+  expect record.warning_and_drop() == (850ms, 1300ms)
 }
 
 test "a toss that's pressed in a freeze saves the potato, however late in the warning it starts" {
@@ -469,32 +338,32 @@ test "a toss that's pressed in a freeze saves the potato, however late in the wa
   from = 2905ms + 40ms * each(0..12)
   keys: [(Duration, Str); 2] = [(210ms, lift_bos_and_toss), (from + 60ms, " ")]
   record = play(:no_color, frozen(from, each(100ms, 1s)), keys, 5s)
-  expect not record.sights.any(sight => sight.is_drop())
+  expect not record.has_drop()
 }
 
 test "in color, even a terminal that doesn't answer gets its time to toss after a freeze" {
   setup = Setup { ..frozen(nearly_full_at, 1s), answers: false }
-  (warning, drop) = warning_and_drop(play(:true_color, setup, [(210ms, lift_bos_and_toss)], 5s))
+  (warning, drop) = play(:true_color, setup, [(210ms, lift_bos_and_toss)], 5s).warning_and_drop()
   expect drop - warning >= 450ms
 }
 
 test "time in the help isn't part of the warning, even if p was pressed in a freeze" {
   keys: [(Duration, Str); 3] = [(210ms, lift_bos_and_toss), (3s, "p"), (5s, "p")]
   (setup, time_left) = each((frozen(nearly_full_at, 1s), 450ms), (Setup {}, 350ms))
-  (_, drop) = warning_and_drop(play(:no_color, setup, keys, 6s))
+  (_, drop) = play(:no_color, setup, keys, 6s).warning_and_drop()
   expect time_left <= drop - 5s <= time_left + 50ms
 }
 
 test "a terminal that keeps stuttering puts off a drop, but not forever" {
-  stalls = List.filled_by(25, i => Stall { from: 2s + 200ms * i, until: 2190ms + 200ms * i })
+  stalls = stalls_after(1990ms, List.filled(25, (10ms, 190ms)))
   (warning, drop) =
-    warning_and_drop(play(:no_color, Setup { stalls }, [(210ms, lift_bos_and_toss)], 6s))
+    play(:no_color, Setup { stalls }, [(210ms, lift_bos_and_toss)], 6s).warning_and_drop()
   expect 450ms <= drop - warning <= 1500ms
 }
 
 test "over a slow link, a toss within 0.45 s of seeing the full gauge is in time" {
   setup = Setup { delay: each(100ms, 400ms) }
-  (warning, _) = warning_and_drop(play(:no_color, setup, [(210ms, lift_bos_and_toss)], 6s))
+  (warning, _) = play(:no_color, setup, [(210ms, lift_bos_and_toss)], 6s).warning_and_drop()
   record = play(:no_color, setup, [(210ms, lift_bos_and_toss), (warning + 440ms, " ")], 5s)
-  expect not record.sights.any(sight => sight.is_drop())
+  expect not record.has_drop()
 }

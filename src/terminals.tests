@@ -6,6 +6,19 @@ import ./screens { Screen }
 // The terminal shows nothing new and sends nothing between these two times.
 pub data Stall { from: Duration, until: Duration }
 
+pub fn Stall.length(self) -> Duration { @until - @from }
+
+// Each spell is a time of play, and then the length of a stall.
+pub fn stalls_after(start: Duration, spells: [(Duration, Duration)]) -> List<Stall> {
+  var stalls = List<Stall>(), time = start
+  for (play, length) in spells {
+    stalls.push(Stall { from: time + play, until: time + play + length })
+    time += play + length
+  }
+
+  stalls
+}
+
 pub data Setup {
   stalls: List<Stall> = [],
   // How long the link takes each way.
@@ -14,13 +27,27 @@ pub data Setup {
   answers: Bool = true,
   // How many bytes can be written during a stall before a write has to wait.
   buffer_size: Int = 12_000,
+  // Whether keys wait for the end of a stall, as output does.
+  holds_keys: Bool = true,
 }
 
-// What the player sees from this time on. `lit` is the cells of the fuller gauge.
-pub data Sight { at: Duration, sent_at: Duration, line: Text, lit: Int }
+pub fn frozen(from: Duration, length: Duration) -> Setup {
+  Setup { stalls: [Stall { from, until: from + length }] }
+}
 
-pub fn Sight.is_warning(self) -> Bool { @lit == 20 and @line.contains("OW! TOSS!") }
-pub fn Sight.is_drop(self) -> Bool { @line.ends_with("rolls away into the dirt.") }
+// One that never answers. In its stalls it takes no output at all, but still sends keys.
+pub fn bare_terminal(stalls: List<Stall>) -> Setup {
+  Setup { stalls, answers: false, buffer_size: 0, holds_keys: false }
+}
+
+// A frame, which the player sees from this time on.
+pub data Sight { at: Duration, sent_at: Duration, screen: Frozen<Screen> }
+
+// The cells that are lit in the fuller gauge.
+pub fn Sight.lit(self) -> Int { @screen.gauges().map(gauge => gauge.lit).max() else 0 }
+
+pub fn Sight.is_warning(self) -> Bool { @lit() == 20 and @screen.text(20).contains("OW! TOSS!") }
+pub fn Sight.is_drop(self) -> Bool { @screen.text(20).ends_with("rolls away into the dirt.") }
 
 const sent = tasks.Notify.new()
 
@@ -55,9 +82,10 @@ fn FarEnd.show(edit self, bytes: [u8]) -> Duration {
   answer = @pane.push(bytes)
   if @setup.answers and not answer.is_empty() { @send(at, answer) }
 
-  screen = Screen.of(@pane.frame(0))
-  lit = screen.gauges().map(gauge => gauge.lit).max() else 0
-  @sights.push(Sight { at, sent_at: @now(), line: screen.text(20), lit })
+  is_question = bytes.ends_with("\x1b[6n")
+  if not is_question {
+    @sights.push(Sight { at, sent_at: @now(), screen: Frozen.of(Screen.of(@pane.frame(0))) })
+  }
 
   @buffered = if at == arrival { 0 } else { @buffered + bytes.size }
   if @buffered > @setup.buffer_size { at - arrival } else { 0s }
@@ -65,7 +93,7 @@ fn FarEnd.show(edit self, bytes: [u8]) -> Duration {
 
 // Keys from a stall come just after the answers, as they can in tmux.
 fn FarEnd.press(edit self, time: Duration, keys: Str) {
-  at = @thawed(time)
+  at = if @setup.holds_keys { @thawed(time) } else { time }
   @send(if at == time { at } else { at + 2ms }, keys)
 }
 

@@ -1,0 +1,74 @@
+// Runs the whole game on a fake terminal, for the tests to share. Time is simulated, so waiting
+// takes no time.
+import sim
+import system { FakeEnv, FakeLog, FakeStdin, FakeStdout }
+import ./main { new_app, run_on_screen }
+import ./screens { Screen }
+import ./terminals { Far, FarEnd, Link, Setup, Sight }
+
+// What the environment says of the terminal's colors.
+pub table Colors | term: Str        | setting: Str? {
+  no_color       | "xterm-256color" | "NO_COLOR"
+  xterm          | "xterm"          | none
+  ansi256        | "xterm-256color" | none
+  true_color     | "xterm-256color" | "COLORTERM"
+}
+
+// With seed 7, Bo's small potato lies just above the start.
+pub const probe_bos = "\x1b[A "
+pub const lift_bos_and_toss = "\x1b[A\r "
+
+// What the player saw, how much of the supper passed, and what was left for the shell to read.
+pub data Record { sights: List<Sight>, supper_time: Duration, unread: List<u8> }
+
+// Space closes the help at 100 ms, and q comes at `end`.
+pub fn play(
+  colors: Colors,
+  setup: Setup,
+  keys: [(Duration, Str)],
+  end: Duration,
+  arguments: Str = "--seed 7",
+) -> Record {
+  run_as_written()
+  sim.set_max_delay(0ms)
+  var env = FakeEnv { arguments: arguments.words().map(word => "{word}") }
+  env.vars["TERM"] = colors.term
+  if colors.setting is some(name) { env.vars[name] = "truecolor" }
+  with Env = take env,
+      Log = FakeLog.new(),
+      Far = FarEnd.new(setup),
+      Stdin = Link {},
+      Stdout = Link {} {
+    Far.press(100ms, " ")
+    for (time, pressed) in keys { Far.press(time, pressed) }
+    Far.press(end, "q")
+    var app = new_app()
+    expect run_on_screen(edit app) is :quit and Log.lines.is_empty()
+    Record { sights: Far.seen(), supper_time: 50ms * app.game.ticks, unread: Far.unread() }
+  }
+}
+
+pub fn Record.sight_at(self, time: Duration) -> Sight {
+  @sights.last_where(sight => sight.at <= time) else panic("nothing was shown yet")
+}
+
+pub fn Record.screen_at(self, time: Duration) -> Screen { @sight_at(time).screen }
+
+// The heat that the remark gives for a potato's heart.
+pub fn Record.heart_at(self, time: Duration) -> Int {
+  remark = @screen_at(time).text(20)
+  (before, some(_)) = remark.cut_text("° at its heart") else panic("the remark gives no heat")
+  before.words().last()?.to_int() else panic("the heat isn't a number")
+}
+
+pub fn Record.has_drop(self) -> Bool { @sights.any(sight => sight.is_drop()) }
+
+pub fn Record.drop(self) -> Sight {
+  @sights.first_where(sight => sight.is_drop()) else panic("nothing was dropped")
+}
+
+// When the player first saw a full gauge under the potato, and then its drop.
+pub fn Record.warning_and_drop(self) -> (Duration, Duration) {
+  warning = @sights.first_where(sight => sight.is_warning()) else panic("no gauge filled")
+  (warning.at, @drop().at)
+}
