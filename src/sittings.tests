@@ -1,7 +1,9 @@
 // Runs the whole game on a fake terminal, for the tests to share. Time is simulated, so waiting
 // takes no time.
 import sim
+import sockets { FakeSignals }
 import system { FakeEnv, FakeLog, FakeStdin, FakeStdout }
+import unix { FakeTerminal }
 import ./main { new_app, run_on_screen }
 import ./screens { Screen }
 import ./terminals { Far, FarEnd, Link, Setup, Sight }
@@ -12,6 +14,13 @@ pub table Colors | term: Str        | setting: Str? {
   xterm          | "xterm"          | none
   ansi256        | "xterm-256color" | none
   true_color     | "xterm-256color" | "COLORTERM"
+}
+
+fn environment(colors: Colors, arguments: Str) -> FakeEnv {
+  var env = FakeEnv { arguments: arguments.words().map(word => "{word}") }
+  env.vars["TERM"] = colors.term
+  if colors.setting is some(name) { env.vars[name] = "truecolor" }
+  env
 }
 
 // With seed 7, Bo's small potato lies just above the start.
@@ -31,14 +40,19 @@ pub fn play(
 ) -> Record {
   run_as_written()
   sim.set_max_delay(0ms)
-  var env = FakeEnv { arguments: arguments.words().map(word => "{word}") }
-  env.vars["TERM"] = colors.term
-  if colors.setting is some(name) { env.vars[name] = "truecolor" }
-  with Env = take env,
+  with Env = environment(colors, arguments),
       Log = FakeLog.new(),
+      Signals = FakeSignals.new(),
+      Terminal = FakeTerminal.new(),
+      Stdin = FakeStdin.new([]),
+      Stdout, Console = FakeStdout.new(),
       Far = FarEnd.new(setup),
-      Stdin = Link {},
-      Stdout = Link {} {
+      Stdin, Stdout = Link {} {
+    for resize in setup.resizes {
+      Terminal.after(resize.at, resize.size.0, resize.size.1)
+      Signals.after(resize.signal_at, :winch)
+    }
+
     Far.press(100ms, " ")
     for (time, pressed) in keys { Far.press(time, pressed) }
     Far.press(end, "q")

@@ -19,8 +19,16 @@ pub fn stalls_after(start: Duration, spells: [(Duration, Duration)]) -> List<Sta
   stalls
 }
 
+// The program gets a signal that tells it of the new size.
+pub data Resize { at: Duration, size: (Int, Int), signal_at: Duration }
+
+// The times that a test generates, in milliseconds.
+pub type Millis = Int where 0 <= it <= 3000
+pub type LinkDelay = Int where 0 <= it <= 100
+
 pub data Setup {
   stalls: List<Stall> = [],
+  resizes: List<Resize> = [],
   // How long the link takes each way.
   delay: Duration = 0s,
   // A terminal answers what it's asked, but a bare pseudo-terminal doesn't.
