@@ -98,7 +98,7 @@ test "a freeze that starts as the potato drops comes after a whole warning" {
 }
 
 test "after w on a walk, the gauge fills on the next tick and shows full for just 0.45 s" {
-  (colors, setup) = (each(Colors.no_color, :true_color), Setup { answers: each(true, false) })
+  (colors, setup) = (each(Colors.no_color, :true_color), Setup { answers_until: each(forever, 0s) })
   record = play(colors, setup, [(210ms, "\x1b[B\r "), (810ms, "w")], 2s)
   expect record.warning_and_drop() == (850ms, 1300ms)
 }
@@ -112,7 +112,7 @@ test "a toss that's pressed in a freeze saves the potato, however late in the wa
 }
 
 test "in color, even a terminal that doesn't answer gets its time to toss after a freeze" {
-  setup = Setup { ..frozen(nearly_full_at, 1s), answers: false }
+  setup = Setup { ..frozen(nearly_full_at, 1s), answers_until: 0s }
   (warning, drop) = play(:true_color, setup, [(210ms, lift_bos_and_toss)], 5s).warning_and_drop()
   expect drop - warning >= 450ms
 }

@@ -14,6 +14,13 @@ test "without colors, a potato doesn't cook through a freeze" {
   expect record.heart_at(31.5s) < 20
 }
 
+test "time stays stopped on a terminal that stops answering for good, and q still quits at once" {
+  keys: [(Duration, Str); 2] = [(210ms, probe_bos), (3210ms, "wwwwww")]
+  record = play(:no_color, Setup { answers_until: 1210ms }, keys, 23_210ms)
+  expect record.heart_at(23_200ms) == 15 and record.supper_time < 2s
+  expect record.ended_at == 23_210ms
+}
+
 type Outages = List<(Millis, Millis)> where 1 <= it.size <= 2
 
 // Each outage is a time of play and then a freeze, with w pressed all through its later part.
@@ -42,7 +49,8 @@ test "at most a second of supper passes in any freeze, on any terminal that answ
 // The other side of that rule: stopping time must cost nothing where there's no freeze.
 test "supper keeps its pace on a terminal that's silent, or far away" {
   colors = each(Colors.no_color, :ansi256)
-  setup = each(Setup {}, Setup { answers: false }, Setup { delay: 100ms }, Setup { delay: 400ms })
+  setup =
+    each(Setup {}, Setup { answers_until: 0s }, Setup { delay: 100ms }, Setup { delay: 400ms })
   record = play(colors, setup, [(210ms, probe_bos), (2510ms, "wwwww")], 5110ms)
   expect record.supper_time == 30s and record.heart_at(6s) == 90
 }
@@ -81,6 +89,6 @@ test "each w counts on a terminal that's only slow to take a frame" {
 test "w isn't kept from a terminal that was too small, and works again afterward" {
   shrink = Resize { at: 1020ms, size: (60, 20), signal_at: each(1020ms, 1030ms) }
   grow = Resize { at: 2s, size: (80, 24), signal_at: 2s }
-  setup = Setup { answers: false, resizes: [shrink, grow] }
+  setup = Setup { answers_until: 0s, resizes: [shrink, grow] }
   expect heart_after_waits([1025ms, 1500ms, 1990ms, 2100ms], setup) == 17
 }

@@ -32,7 +32,7 @@ fn run_view(edit app: App) -> ui.Ending {
 }
 
 // Takes over the terminal, runs the view until it ends, and then puts the terminal back.
-pub fn run_on_screen(edit app: App) -> ui.Ending {
+fn run_on_screen(edit app: App) -> ui.Ending {
   (ending, received) = terminal.full_screen(time_to_stop, screen => {
     with ScreenIo = screen.io() {
       outcome = tasks.cancel_when(() => run_view(edit app), display.keep_asking)
@@ -60,8 +60,8 @@ pub fn new_app() -> App {
   App.new(options.seed else Random.below(1_000_000), palette(), options.picky)
 }
 
-fn main() -> u8 {
-  var app = new_app() catch e { return cli.report(e) }
+// Plays until the user quits, and returns the exit code.
+pub fn run(edit app: App) -> u8 {
   ending = run_on_screen(edit app) catch e {
     return io.report(1, "supper: can't use the terminal: {e}")
   }
@@ -70,4 +70,9 @@ fn main() -> u8 {
     :quit => 0
     :interrupted => 130  // as a shell reports Ctrl-C
   }
+}
+
+fn main() -> u8 {
+  var app = new_app() catch e { return cli.report(e) }
+  run(edit app)
 }

@@ -3,7 +3,7 @@
 import sockets { FakeSignals }
 import system { FakeEnv, FakeLog, FakeStdin, FakeStdout }
 import unix { FakeTerminal }
-import ./sittings { play }
+import ./sittings { play, probe_bos }
 import ./terminals { Setup }
 
 with Env = FakeEnv.new(),
@@ -37,7 +37,23 @@ test "the terminal is put back after SIGTERM" {
 
 test "no answer is left to be typed at the shell, however soon the player quits" {
   setup = Setup { delay: each(5ms, 100ms, 200ms) }
-  expect play(:no_color, setup, [], 110ms + 45ms * each(0..20)).unread.is_empty()
+  expect play(:no_color, setup, [], 110ms + 45ms * each(0..20)).left_for_shell.is_empty()
+}
+
+test "Ctrl-Z leaves no answer for the shell, and time stands until the game is back" {
+  suspended_at = 300ms + 45ms * each(0..6)
+  back = suspended_at + 8s
+  setup = Setup { delay: each(0ms, 5ms, 100ms), time_in_shell: 8s }
+  keys: [(Duration, Str); 3] = [(210ms, probe_bos), (suspended_at, "\x1a"), (back + 1s, "w")]
+  record = play(:no_color, setup, keys, back + 2s)
+  expect record.left_for_shell.is_empty()
+  expect not record.sights.any(sight => 1s < sight.at < back)
+  expect record.heart_at(back + 500ms) == 15 and record.heart_at(back + 1900ms) > 15
+
+  // The clock runs from the help to Ctrl-Z and for two seconds afterward, and w adds five. Waiting
+  // for answers can take a round trip out of that.
+  most = suspended_at - 100ms + 2s + 5s
+  expect most - 50ms - setup.delay * 2 <= record.supper_time <= most + 50ms
 }
 
 test "it says so if there's no terminal" {
@@ -89,6 +105,16 @@ test "--picky lists the seed's orders in place of hungry" {
 test "--picky needs no seed" {
   record = play(:xterm, Setup {}, [], 600ms, "--picky")
   expect record.screen_at(100ms).friends().count("charred") == 1
+}
+
+test "n wraps around from the largest seed, and so repeats the orders" {
+  keys: [(Duration, Str); 3] = [(210ms, "c"), (3500ms, "n"), (3700ms, "c")]
+  record = play(:no_color, Setup {}, keys, 4s, "--picky --seed 9223372036854775807")
+  for time in [200ms, 3600ms] {
+    expect record.screen_at(time).friends() == "fluffy, charred, crispy, fluffy, crispy"
+  }
+
+  expect record.screen_at(3900ms).text(23) == "picky seed -9223372036854775808"
 }
 
 test "pictures are in shades just if the terminal has too few colors, or NO_COLOR is set" {

@@ -4,7 +4,7 @@ import sim
 import sockets { FakeSignals }
 import system { FakeEnv, FakeLog, FakeStdin, FakeStdout }
 import unix { FakeTerminal }
-import ./main { new_app, run_on_screen }
+import ./main { new_app, run }
 import ./screens { Screen }
 import ./terminals { Far, FarEnd, Link, Setup, Sight }
 
@@ -27,8 +27,14 @@ fn environment(colors: Colors, arguments: Str) -> FakeEnv {
 pub const probe_bos = "\x1b[A "
 pub const lift_bos_and_toss = "\x1b[A\r "
 
-// What the player saw, how much of the supper passed, and what was left for the shell to read.
-pub data Record { sights: List<Sight>, supper_time: Duration, unread: List<u8> }
+pub data Record {
+  sights: List<Sight>,
+  // How much of the supper passed.
+  supper_time: Duration,
+  ended_at: Duration,
+  // What the game hadn't read when it quit, and any answers that it hadn't when it was suspended.
+  left_for_shell: List<u8>,
+}
 
 // Space closes the help at 100 ms, and q comes at `end`.
 pub fn play(
@@ -40,25 +46,31 @@ pub fn play(
 ) -> Record {
   run_as_written()
   sim.set_max_delay(0ms)
+  var terminal = FakeTerminal.new(), signals = FakeSignals.new()
+  for resize in setup.resizes {
+    terminal.after(resize.at, resize.size.0, resize.size.1)
+    signals.after(resize.signal_at, :winch)
+  }
+
   with Env = environment(colors, arguments),
       Log = FakeLog.new(),
-      Signals = FakeSignals.new(),
-      Terminal = FakeTerminal.new(),
+      Signals = take signals,
+      Terminal = take terminal,
       Stdin = FakeStdin.new([]),
       Stdout, Console = FakeStdout.new(),
       Far = FarEnd.new(setup),
-      Stdin, Stdout = Link {} {
-    for resize in setup.resizes {
-      Terminal.after(resize.at, resize.size.0, resize.size.1)
-      Signals.after(resize.signal_at, :winch)
-    }
-
+      Stdin, Stdout, Terminal, Signals = Link {} {
     Far.press(100ms, " ")
     for (time, pressed) in keys { Far.press(time, pressed) }
     Far.press(end, "q")
     var app = new_app()
-    expect run_on_screen(edit app) is :quit and Log.lines.is_empty()
-    Record { sights: Far.seen(), supper_time: 50ms * app.game.ticks, unread: Far.unread() }
+    expect run(edit app) == 0 and Log.lines.is_empty()
+    Record {
+      sights: Far.seen(),
+      supper_time: 50ms * app.game.ticks,
+      ended_at: Far.now(),
+      left_for_shell: Far.left_for_shell(),
+    }
   }
 }
 

@@ -552,6 +552,37 @@ test "six presses of w cook Bo's potato right through" {
   expect player.layers_at(0) == "fluffy fluffy fluffy fluffy fluffy"
 }
 
+test "more presses of w burn Bo's potato, from the skin inward" {
+  (presses, layers, said, score) = each(
+    (11, "burnt fluffy fluffy fluffy fluffy", "Smoky!", 4),
+    (21, "burnt burnt burnt burnt burnt", "Nice coal.", 0),
+  )
+
+  var player = Player.at_seed_7()
+  _ = player.press("\x1b[A" + "w".repeat(presses))
+  player.serve()
+  screen = player.call_supper()
+  expect screen.contains(": {score} of 25.") and screen.contains("\"{said}\"")
+  expect player.layers_at(0) == layers
+}
+
+test "time waits for a toss only once in a sitting" {
+  var player = Player.at_seed_7()
+  _ = player.press("\x1b[A\r ")
+  expect player.wait(100).contains("Bo's potato rolls away")
+  _ = player.call_supper()
+  expect not player.press("k\x1b[A\r").contains("time waits")
+  expect player.wait(100).contains("Bo's potato rolls away into the dirt.")
+}
+
+test "time still waits for the first toss if that's in a later supper" {
+  var player = Player.at_seed_7()
+  _ = player.call_supper()
+  expect player.press("k\x1b[A\r").contains("This once, time waits for your first toss.")
+  _ = player.wait(100)
+  expect player.screen().gauges().map(gauge => gauge.lit) == [0, 0]
+}
+
 test "w chars a potato to order, and cools it on its plate" {
   var player = Player.picky(7)
   _ = player.press("\x1b[A ")
