@@ -1,6 +1,6 @@
 // How to play. It's the first screen, and also the one for a pause.
 import ./picture { Picture, cream, gold, mix, muted, night, speckle }
-import ./pit_scene { ember_color, jacket }
+import ./scenery { ember_color, jacket }
 
 const title = "H O T   P O T A T O   S U P P E R"
 const story = "Five friends each buried a potato, and nobody remembers where."

@@ -1,5 +1,4 @@
 // The fire pit from above, with the stick's thermometer and the friends beside it.
-import ./friends { Friend }
 import ./heat { Heat, degree, degrees }
 import ./orders { Orders }
 import ./picture {
@@ -7,6 +6,9 @@ import ./picture {
   muted, night, solid_shade, speckle,
 }
 import ./pit { Column, Pit, Row, Spot, all_spots, full_heap }
+import ./pit_panel
+import ./pit_remarks
+import ./scenery { draw_heading, ember_color, flicker, jacket }
 import ./supper { Pose, Supper }
 
 // A patch is a square of this many pixels, which is as many columns and half as many rows.
@@ -14,13 +16,9 @@ const patch_size = 6
 const pit_left = 4
 const pit_top = 6
 const pit_size = (pit.columns * patch_size, pit.rows * patch_size)
-const panel_left = 63
 
 const ash_colors: [Rgb] = [0x2b2a30, 0x3d3132, 0x5a2e26, 0x7e2f1c, 0xa8401a]
-const ember_colors: [Rgb] = [0x8a1e10, 0xe0481a, 0xff8c26, 0xffd76a]
-const stick_colors: [Rgb] = [0x6f9fd0, 0x9fc8c0, 0xffe9a0, 0xffb040, 0xff6a30, 0xff3a30]
 const lump_color = 0x9fd8ff
-pub const jacket = 0xa9743f
 
 // With 256 colors or none, ash looks hot from this heat up. With 256, it's brighter where it burns.
 const hot_ash = 140 * degree
@@ -35,10 +33,6 @@ fn plain_ash_colors(heat: Heat) -> (Rgb, Rgb) {
   if heat >= burning_ash { return (0xd70000, 0xaf0000) }
   if heat >= hot_ash { (0x870000, 0x5f0000) } else { (0x303030, 0x3a3a3a) }
 }
-
-// The fire's gauge is full at about the most embers that a supper starts with.
-const full_fire = 8 * full_heap
-const fire_gauge_cells = 24
 
 table corners(pose: Pose) -> (Str, Str) {
   :raised  => ("┌─  ─┐", "└─  ─┘")
@@ -67,10 +61,8 @@ pub fn draw(edit picture: Picture, game: Supper, palette: Palette, picky: Orders
   picture.write(left, top / 2, above, 0xffffff)
   picture.write(left, top / 2 + 2, below, 0xffffff)
 
-  draw_thermometer(edit picture, game.stick.heat)
-  draw_friends(edit picture, game, picky)
-  picture.write(2, 20, remark(game), if game.news is :fumbled(_) { alarm } else { cream })
-  if picky is some(orders) { picture.write(2, 21, picky_remark(game, orders)) }
+  pit_panel.draw(edit picture, game, picky)
+  pit_remarks.draw(edit picture, game, picky)
   rake = if game.stick.pose is :raking { "lift the rake" } else { "rake" }
   picture.write_keys(22, [
     ("Arrows", "move"),
@@ -79,26 +71,6 @@ pub fn draw(edit picture: Picture, game: Supper, palette: Palette, picky: Orders
     ("Enter", "dig"),
     ("w", "wait 5 s"),
   ])
-}
-
-pub fn draw_heading(edit picture: Picture, fire: Pit) {
-  picture.write(2, 0, "HOT POTATO SUPPER", gold)
-  picture.write(31, 0, "Fire", muted)
-  lit = (fire.total_embers() * fire_gauge_cells).ceil_div(full_fire)
-  for cell in 0..fire_gauge_cells {
-    glow = gradient(ember_colors, 0.2 + fraction(cell, fire_gauge_cells))
-    (text, color) = if cell < lit { ("■", glow) } else { ("·", muted) }
-    picture.write(36 + cell, 0, text, color)
-  }
-}
-
-// How bright an ember is, from 0 to 1. `ticks` changes it a few times a second.
-fn flicker(x: Int, y: Int, ticks: Int) -> F64 {
-  0.6 * speckle(x, y, 1) + 0.4 * speckle(x, y, (ticks + x + 3 * y) / 7)
-}
-
-pub fn ember_color(x: Int, y: Int, ticks: Int) -> Rgb {
-  gradient(ember_colors, flicker(x, y, ticks))
 }
 
 fn plain_ember_color(x: Int, y: Int, ticks: Int) -> Rgb {
@@ -253,77 +225,4 @@ fn draw_initial(edit picture: Picture, game: Supper, spot: Spot, palette: Palett
   paper = if palette is :ansi256 { plain_jacket } else { mix(jacket, night, 0.3) }
   picture.fill(left + 3, top, (1, 2), (_, _) => paper)
   picture.write(left + 3, top / 2, owner.title.first_bytes(1), potato_ink(palette))
-}
-
-// Each pixel of the stick is ten degrees.
-fn draw_thermometer(edit picture: Picture, reading: Heat) {
-  picture.write(panel_left, 0, "Stick", muted)
-  picture.write(panel_left + 6, 0, "{degrees(reading)}°", heat_color(degrees(reading)))
-  picture.fill(panel_left, 4, (3, 20), (_, y) => {
-    mark = 200 - 10 * y
-    if degrees(reading) >= mark { heat_color(mark) } else { 0x33261e }
-  })
-
-  for (mark, meaning) in [(160, "chars"), (90, "ready"), (70, "cooks")] {
-    picture.write(panel_left + 3, 2 + (200 - mark) / 20, "─ {mark}° {meaning}", heat_color(mark))
-  }
-}
-
-fn heat_color(mark: Int) -> Rgb { gradient(stick_colors, fraction(mark, 220)) }
-
-fn draw_friends(edit picture: Picture, game: Supper, picky: Orders?) {
-  for at, friend in Friend.all {
-    (mood, color) = match game.place_of(friend) {
-      :buried(_) | :in_hand if picky is some(orders) => (orders.order_of(friend).name, cream)
-      :buried(_) | :in_hand => ("hungry", muted)
-      :on_plate if picky is none => ("served", gold)
-      :on_plate if game.has_hot_plate(friend) => ("hot", gold)
-      :on_plate => ("not hot", muted)
-      :in_dirt => ("dropped", alarm)
-    }
-
-    picture.write(panel_left, 14 + at, friend.title, friend.shirt)
-    picture.write(panel_left + 6, 14 + at, mood, color)
-  }
-}
-
-fn remark(game: Supper) -> Text {
-  match game.news {
-    :served(friend) => "On the plate! {friend.title} will cut it open when supper ends."
-    :fumbled(friend) => "Ow! {friend.title}'s potato rolls away into the dirt."
-    :empty_hole => "Only ash, and you've let some heat out."
-    :quiet => match game.stick.pose {
-      :raking => "The rake is down, and drags the embers wherever you move."
-      :probing => probe_remark(game)
-      :raised => "Still buried: {game.buried_count().with_noun("potato", "potatoes")}."
-    }
-  }
-}
-
-fn probe_remark(game: Supper) -> Text {
-  spot = game.stick.spot
-  if game.owner_at(:buried(spot)) is some(friend) {
-    build = game.potato_of(friend).build
-    ash = degrees(game.pit.heat_at(spot))
-    return match game.live_reading() {
-      some(heat) => "Thunk! A {build} potato, {degrees(heat)}° at its heart, in ash at {ash}°."
-      none => "Thunk! A {build} potato, in ash at {ash}°. The stick is still settling."
-    }
-  }
-
-  match game.lumps_around(spot) {
-    0 => "Just ash, here and in the patches all around."
-    lumps => "Just ash, but you feel {lumps.with_noun("lump", "lumps")} in the patches all around."
-  }
-}
-
-// The second line of the remark, which is only for a probe in a potato.
-fn picky_remark(game: Supper, orders: Orders) -> Text {
-  if game.stick.pose is not :probing { return "" }
-  friend = game.owner_at(:buried(game.stick.spot)) else return ""
-  whose = "It's {friend.title}'s, ordered {orders.order_of(friend)}."
-  if game.live_reading() is none { return whose }
-
-  burnt = game.potato_of(friend).count(:burnt)
-  "{whose} It has {burnt.with_noun("burnt layer", "burnt layers")} right now."
 }

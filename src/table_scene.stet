@@ -2,8 +2,8 @@
 import ./friends { Friend, friend_count }
 import ./orders { Order, Orders }
 import ./picture { Picture, Rgb, alarm, cream, fraction, gold, mix, muted, night, speckle }
-import ./pit_scene { jacket }
 import ./potato { Doneness, Layer, Potato, charcoal, heart, layer_count }
+import ./scenery { jacket }
 import ./supper { Supper }
 import ./tally { Tally, best_points, picky_points, picky_score }
 

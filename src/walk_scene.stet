@@ -6,8 +6,8 @@ import ./orders { Orders }
 import ./picture {
   Picture, Rgb, alarm, cream, fraction, gold, gradient, mix, muted, night, speckle,
 }
-import ./pit_scene { draw_heading, ember_color, jacket }
 import ./potato { skin }
+import ./scenery { draw_heading, ember_color, jacket }
 import ./supper { Supper }
 
 const ground = 12
