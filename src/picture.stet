@@ -140,24 +140,26 @@ pub fn Picture.write_keys(edit self, row: Int, keys: [(Str, Str)]) {
 }
 
 // Draws the picture in the middle of the frame.
-pub fn Picture.draw(self, edit frame: Frame, has_color: Bool) {
+pub fn Picture.draw(self, edit frame: Frame, palette: Palette) {
   left = (frame.columns - screen_columns) / 2
   top = (frame.rows - screen_rows) / 2
   for row in 0..screen_rows {
     for column in 0..screen_columns {
-      (text, style) = @cell(column, row, has_color)
+      (text, style) = @cell(column, row, palette)
       frame.put(left + column, top + row, text, style)
     }
   }
 }
 
-fn Picture.cell(self, column: Int, row: Int, has_color: Bool) -> (Text, Style) {
+fn Picture.cell(self, column: Int, row: Int, palette: Palette) -> (Text, Style) {
   upper = @pixels[2 * row * screen_columns + column]
   lower = @pixels[(2 * row + 1) * screen_columns + column]
   match @letters[row * screen_columns + column] {
-    some(letter) if has_color => ("{letter.char}", colored(letter.color, mix(upper, lower, 0.5)))
+    some(letter) if palette.has_color => {
+      ("{letter.char}", colored(letter.color, mix(upper, lower, 0.5)))
+    }
     some(letter) => ("{letter.char}", Style { bold: letter.color != muted })
-    none if has_color => (if upper == lower { " " } else { "▀" }, colored(upper, lower))
+    none if palette.has_color => (if upper == lower { " " } else { "▀" }, colored(upper, lower))
     // A blend would put a third shade where two meet, such as raw flesh between fluffy and burnt.
     none => (shades[max(brightness(upper), brightness(lower)) * shades.size / 256], Style {})
   }

@@ -42,7 +42,7 @@ table corners(pose: Pose) -> (Str, Str) {
 
 pub fn draw(edit picture: Picture, game: Supper, palette: Palette, picky: Orders? = none) {
   draw_heading(edit picture, game.pit)
-  draw_stones(edit picture, palette.has_color)
+  draw_stones(edit picture, palette)
   for spot in all_spots {
     match palette {
       :true_color => color_patch(edit picture, game, spot)
@@ -82,25 +82,29 @@ fn corner_of(spot: Spot) -> (Int, Int) {
   (pit_left + spot.column * patch_size, pit_top + spot.row * patch_size)
 }
 
-fn draw_stones(edit picture: Picture, has_color: Bool) {
+fn draw_stones(edit picture: Picture, palette: Palette) {
   (width, height) = pit_size
   for x in 0..width by 6 {
     for y in [-3, height - 1] {
-      draw_stone(edit picture, pit_left + x, pit_top + y, (6, 4), has_color)
+      draw_stone(edit picture, pit_left + x, pit_top + y, (6, 4), palette)
     }
   }
 
   for y in 0..height by 5 {
     for x in [-3, width - 2] {
-      draw_stone(edit picture, pit_left + x, pit_top + y, (5, 5), has_color)
+      draw_stone(edit picture, pit_left + x, pit_top + y, (5, 5), palette)
     }
   }
 }
 
-fn draw_stone(edit picture: Picture, left: Int, top: Int, size: (Int, Int), has_color: Bool) {
+fn draw_stone(edit picture: Picture, left: Int, top: Int, size: (Int, Int), palette: Palette) {
   stone = mix(0x585a68, 0x868290, speckle(left, top))
   picture.oval(left, top, size, (_, y, out) => {
-    if has_color { mix(stone, night, 0.4 * out * out + 0.06 * F64(y)) } else { medium_shade }
+    if palette.has_color {
+      mix(stone, night, 0.4 * out * out + 0.06 * F64(y))
+    } else {
+      medium_shade
+    }
   })
 }
 

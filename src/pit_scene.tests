@@ -4,7 +4,7 @@ import ./screens { Look, Screen, channels, look_of }
 import ./supper { Action }
 
 fn look(game: Supper, palette: Palette = :true_color, picky: Orders? = none) -> Screen {
-  Screen.showing(palette.has_color, (edit picture) => draw(edit picture, game, palette, picky))
+  Screen.showing(palette, (edit picture) => draw(edit picture, game, palette, picky))
 }
 
 // What's written in the middle of a patch.

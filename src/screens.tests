@@ -1,7 +1,7 @@
 // Reads a drawn frame back as a player sees it, for the tests to share.
 import colors
 import extra/tui { Color, Display, Frame, Modes, Pane, Style }
-import ./picture { Picture, Rgb, night }
+import ./picture { Palette, Picture, Rgb, night }
 import ./pit { Spot }
 
 data Cell { char: Char, style: Style }
@@ -20,10 +20,10 @@ pub fn Screen.of(frame: Frame) -> Screen {
 }
 
 // What a terminal of 80 by 24 shows of a scene.
-pub fn Screen.showing(has_color: Bool, scene: fn(edit Picture)) -> Screen {
+pub fn Screen.showing(palette: Palette, scene: fn(edit Picture)) -> Screen {
   var picture = Picture.new(), frame = Frame.new((80, 24))
   scene(edit picture)
-  picture.draw(edit frame, has_color)
+  picture.draw(edit frame, palette)
   Screen.of(frame)
 }
 
@@ -31,7 +31,7 @@ pub fn Screen.showing(has_color: Bool, scene: fn(edit Picture)) -> Screen {
 pub fn Screen.showing_in_256(scene: fn(edit Picture)) -> Screen {
   var picture = Picture.new(), frame = Frame.new((80, 24))
   scene(edit picture)
-  picture.draw(edit frame, true)
+  picture.draw(edit frame, :ansi256)
   var display = Display.new(Modes { palette: :ansi256 }), pane = Pane.new(80, 24, 0)
   _ = pane.push(display.draw(frame))
   Screen.of(pane.frame(0))

@@ -64,10 +64,7 @@ fn reburied(game: Supper, is_out_of_reach: fn(Spot) -> Bool) -> Supper {
 fn pit_screens(game: Supper) -> List<Screen> {
   kinds: [Orders?; 2] = [none, Orders.new(0)]
   kinds.flat_map(picky => Palette.all.map(palette => {
-    Screen.showing(
-      palette.has_color,
-      (edit picture) => pit_scene.draw(edit picture, game, palette, picky),
-    )
+    Screen.showing(palette, (edit picture) => pit_scene.draw(edit picture, game, palette, picky))
   }))
 }
 

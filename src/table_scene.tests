@@ -1,4 +1,5 @@
 import ./heat { degree }
+import ./picture { Palette }
 import ./players { dig_up, juggle, probe_bos_until, wait }
 import ./screens { Screen, channels }
 
@@ -27,18 +28,18 @@ fn shows_rings(screen: Screen, seat: Int, cut: Potato) -> Bool {
   paths.all(path => without_repeats(path.map(((x, y)) => looks_like(screen.pixel(x, y)))) == layers)
 }
 
-fn cut_face(cut: Potato, has_color: Bool) -> Screen {
-  Screen.showing(has_color, (edit picture) => draw_cut_open(edit picture, 0, cut))
+fn cut_face(cut: Potato, palette: Palette) -> Screen {
+  Screen.showing(palette, (edit picture) => draw_cut_open(edit picture, 0, cut))
 }
 
 test "the rings are the layers, with the skin outside and the heart in the middle" (cut: Potato) {
-  expect shows_rings(cut_face(cut, true), 0, cut)
+  expect shows_rings(cut_face(cut, :true_color), 0, cut)
 }
 
 test "a potato from fierce heat is black outside, gold within and green at the heart" {
   var cut = Potato.new(:huge)
   for _ in 0..600 { cut.bake(400 * degree) }
-  screen = cut_face(cut, true)
+  screen = cut_face(cut, :true_color)
   expect [2, 4, 7].map(x => looks_like(screen.pixel(x, 14))) == [:burnt, :fluffy, :raw]
 }
 
@@ -48,7 +49,7 @@ fn shades_of(doneness: Doneness) -> Set<Char> {
   for cooking in 0..=charcoal by 2000 {
     layer = Layer { cooking }
     if layer.doneness() != doneness { continue }
-    screen = Screen.showing(false, (edit picture) => {
+    screen = Screen.showing(:shades, (edit picture) => {
       picture.fill(0, 0, (11, 2), (x, _) => flesh_color(layer, fraction(x, 10)))
     })
 
@@ -65,7 +66,7 @@ test "without colors, raw, fluffy and burnt flesh never share a shade" {
 
 // A cut potato in its jacket, as a terminal without colors shows it.
 fn shaded_setting(cut: Potato, seat: Int) -> Screen {
-  Screen.showing(false, (edit picture) => {
+  Screen.showing(:shades, (edit picture) => {
     draw_setting(edit picture, seat, :ada, :forgotten)
     draw_cut_open(edit picture, seat, cut)
   })
@@ -122,7 +123,7 @@ fn play(seed: Int, turns: [(Seconds, Fate); 5]) -> Supper {
 
 // Checks the whole of the last screen against the supper, and returns the score that it shows.
 fn check_last_screen(game: Supper) -> Int {
-  screen = Screen.showing(true, (edit picture) => draw(edit picture, game, ticks_to_cut_all))
+  screen = Screen.showing(:true_color, (edit picture) => draw(edit picture, game, ticks_to_cut_all))
   names = List.filled_by(5, seat => screen.text(1, 16 * seat, 16))
   captions = List.filled_by(5, seat => screen.text(2, 16 * seat, 16))
   expect names.sorted() == ["Ada", "Bo", "Cleo", "Dev", "Esme"]
@@ -165,7 +166,7 @@ test "the last screen is true of any supper" (seed: u8, turns: [(Seconds, Fate);
 // Calls supper, and returns the score and all that's written at Bo's seat.
 fn call_and_cut_bos(edit game: Supper) -> (Int, Text) {
   game.act(:call_supper)
-  screen = Screen.showing(true, (edit picture) => draw(edit picture, game, ticks_to_cut_all))
+  screen = Screen.showing(:true_color, (edit picture) => draw(edit picture, game, ticks_to_cut_all))
   names = List.filled_by(5, seat => screen.text(1, 16 * seat, 16))
   seat = names.find("Bo") else panic("everyone has a seat")
   (caption, said) = (screen.text(2, 16 * seat, 16), screen.text(19, 16 * seat, 16))
@@ -231,8 +232,8 @@ test "a potato is heavenly just if it's on a plate and fluffy right through" (cu
   expect (comment(cut, ending) == "Heavenly!") == (ending is :plated and cut.count(:fluffy) == 5)
 }
 
-fn picky_screen(game: Supper, seed: Int, has_color: Bool) -> Screen {
-  Screen.showing(has_color, (edit picture) => {
+fn picky_screen(game: Supper, seed: Int, palette: Palette) -> Screen {
+  Screen.showing(palette, (edit picture) => {
     draw(edit picture, game, ticks_to_cut_all, Orders.new(seed))
   })
 }
@@ -255,7 +256,7 @@ fn probe_bos_for(seconds: Int) -> Supper {
 fn bos_judgment(take game: Supper) -> Text {
   game.act(:call_supper)
   check_picky_screen(game, 7)
-  screen = picky_screen(game, 7, true)
+  screen = picky_screen(game, 7, :true_color)
   seat = List.filled_by(5, at => screen.text(1, 16 * at, 16)).find("Bo") else panic("he has a seat")
   (words_at(screen, seat) + [19, 20].map(row => screen.text(row, 16 * seat, 16))).join(" ")
 }
@@ -287,8 +288,9 @@ fn judge_by_words(screen: Screen, seat: Int) -> (Int, Text) {
 
 // Checks the whole of a picky supper's last screen, whose words are the same without colors.
 fn check_picky_screen(game: Supper, seed: Int) {
-  (screen, shaded) = (picky_screen(game, seed, true), picky_screen(game, seed, false))
-  ordinary = Screen.showing(true, (edit picture) => draw(edit picture, game, ticks_to_cut_all))
+  (screen, shaded) = (picky_screen(game, seed, :true_color), picky_screen(game, seed, :shades))
+  ordinary =
+    Screen.showing(:true_color, (edit picture) => draw(edit picture, game, ticks_to_cut_all))
   for row in 0..24 { expect screen.text(row) == shaded.text(row) }
   for row in 0..18 { expect screen.text(row) == ordinary.text(row) }
 
@@ -333,7 +335,7 @@ test "a potato that's as ordered earns 10 while it's hot, and then 8" {
 test "a picky score is out of 50, and gets the verdict of its half" {
   var game = served(probe_bos_for(77))
   game.act(:call_supper)
-  screen = picky_screen(game, 7, true)
+  screen = picky_screen(game, 7, :true_color)
   expect screen.text(21) == "1 served, 0 dropped, 4 left in the ashes. Points: 10 of 50."
   expect screen.text(22) == "Everyone says they weren't that hungry anyway."
 }

@@ -43,7 +43,7 @@ pub fn show(edit app: App) {
 
     handle_events(edit app)
     note_gauge(app, is_in_sight: not app.is_paused)
-    ui.canvas((edit frame) => scene(app).draw(edit frame, app.palette.has_color))
+    ui.canvas((edit frame) => scene(app).draw(edit frame, app.palette))
   })
 }
 

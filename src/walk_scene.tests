@@ -1,9 +1,10 @@
+import ./picture { Palette }
 import ./players { dig_up, wait }
 import ./screens { Screen, channels }
 
-fn look(game: Supper, has_color: Bool = true) -> Screen {
+fn look(game: Supper, palette: Palette = :true_color) -> Screen {
   walk = game.hands.walk else panic("there's no walk")
-  Screen.showing(has_color, (edit picture) => draw(edit picture, game, walk))
+  Screen.showing(palette, (edit picture) => draw(edit picture, game, walk))
 }
 
 // The right hand holds it for a while, and then the left one does.
@@ -23,7 +24,7 @@ test "each gauge shows its own palm, and the potato sits over the one that's fil
   lit = screen.gauges().map(gauge => gauge.lit)
   expect lit == [game.hands.gauge(:left), game.hands.gauge(:right)] and lit[0] != lit[1]
   expect screen.gauge_under_potato() == screen.gauges()[holder]
-  expect look(game, false).gauges() == screen.gauges()
+  expect look(game, :shades).gauges() == screen.gauges()
 }
 
 test "the hand over the fuller gauge is the redder one" {
@@ -57,7 +58,7 @@ test "the walker gets to the owner's plate just as the walk ends" {
   game = carrying(friend, 0, 0)
   gap_after = [0, Int(friend.distance)].map(steps => {
     walk = Walk { distance: friend.distance, steps }
-    screen = Screen.showing(true, (edit picture) => draw(edit picture, game, walk))
+    screen = Screen.showing(:true_color, (edit picture) => draw(edit picture, game, walk))
     last_column(screen, 11, cream) - last_column(screen, 8, 0x5a78b8)
   })
 
@@ -65,29 +66,29 @@ test "the walker gets to the owner's plate just as the walk ends" {
   expect look(game).text(0).ends_with("{friend.title}'s potato")
 }
 
-fn shows_advice(game: Supper, has_color: Bool = true) -> Bool {
-  screen = look(game, has_color)
+fn shows_advice(game: Supper, palette: Palette = :true_color) -> Bool {
+  screen = look(game, palette)
   expect screen.gauges().map(gauge => (gauge.right - gauge.left, gauge.lit))
     == Side.all.map(side => (20, game.hands.gauge(side)))
   screen.text(21) == "Hold on longer, and blow on the free hand."
 }
 
 test "advice comes with the third hasty toss, and goes with the fifth step" {
-  has_color = each(true, false)
+  palette = each(Palette.true_color, :shades)
   var game = Supper.new(7)
   game.act(:move(:down))
   game.act(:dig)
   for toss in 1..=3 {
-    expect not shows_advice(game, has_color)
+    expect not shows_advice(game, palette)
     for _ in 0..flight_ticks {
       game.act(:toss)  // Only the first of these is a toss, since the potato is then in the air.
-      expect shows_advice(game, has_color) == (toss == 3)
+      expect shows_advice(game, palette) == (toss == 3)
       game.tick()
     }
   }
 
   for steps in 0..=5 {
-    expect game.hands.walk?.steps == steps and shows_advice(game, has_color) == (steps < 5)
+    expect game.hands.walk?.steps == steps and shows_advice(game, palette) == (steps < 5)
     game.tick()
   }
 }
