@@ -18,6 +18,7 @@ pub table Palette | has_color: Bool {
 pub type Rgb = Int where 0 <= it <= 0xffffff
 
 pub const night = 0x0c0d18
+pub const white = 0xffffff
 pub const cream = 0xf4e9d0
 pub const muted = 0x9a94a0
 pub const gold = 0xffc24b

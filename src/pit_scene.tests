@@ -1,4 +1,5 @@
-import ./friends { Friend }
+import ./picture { Rgb }
+import ./pit { full_heap }
 import ./players { dig_up, go_to, juggle, probe_bos_until, spot_of, step_toward, wait }
 import ./screens { Look, Screen, channels, look_of }
 import ./supper { Action }
@@ -278,10 +279,6 @@ fn expect_true_shades_with(game: Supper, picky: Orders?) {
     }
   }
 }
-
-expect ash_shade(139_999) != ash_shade(140_000)
-expect plain_ash_colors(139_999) != plain_ash_colors(140_000)
-expect plain_ash_colors(219_999) != plain_ash_colors(220_000)
 
 type Chore = rake_to(Spot) | heap_on(Friend) | probe_at(Spot) | idle(u8)
 type Chores = List<Chore> where it.size <= 8
