@@ -1,161 +1,148 @@
-// Tells whether the terminal is keeping up, from how soon it answers questions and takes frames.
-// term_ui's timers wait only half a second for one that has stopped taking output, and then run on
-// without sending it their frames. Keys that are pressed on a frozen terminal come all together
-// once it's back.
+// Watches what's written to the terminal and read from it, to tell whether it's keeping up. That's
+// needed because term_ui's timers wait only half a second for a terminal that has stopped taking
+// output, and then run on without sending it their frames.
 import screen_io { ScreenIo }
 import tasks
 import extra/tui { InputParser }
+import ./backlog { Backlog }
 import ./picture
 import ./questions { Questions, shortest_freeze }
-import ./warning { Warning }
+import ./warning { Gauge, Warning }
 
-// Keys that are waiting are read at once, so none is left after this much time spent in reads.
-const time_to_read_backlog = 50ms
+// The view, the screen and the task that asks questions share these. Each keeps track of one
+// matter.
+shared port Asker = Questions {
+  next_number,
+  round_trip,
+  set_suspended,
+  next_due,
+  ask,
+  note_answer,
+  is_frozen,
+  answers_expected_by,
+}
+
+shared port WarningTimer = Warning {
+  note_gauge,
+  note_frame_started,
+  note_frame_finished,
+  note_answer,
+  is_drawn,
+  is_confirmed,
+  seems_shown,
+}
+
+shared port KeyBacklog = Backlog { note, is_cleared }
+shared port Frames = FrameCount { note_started, note_finished, is_any_unfinished }
+shared port Input = Reader { take_in, had_room }
+
+default Asker = Questions.new()
+default WarningTimer = Warning.new()
+default KeyBacklog = Backlog.new()
+default Frames = FrameCount {}
+default Input = Reader {}
+
+// The frames that the terminal hasn't finished taking.
+type FrameCount { unfinished: Int = 0 }
+
+fn FrameCount.note_started(edit self) { @unfinished += 1 }
+fn FrameCount.note_finished(edit self) { @unfinished -= 1 }
+fn FrameCount.is_any_unfinished(self) -> Bool { @unfinished > 0 }
 
 // An answer is far shorter than this.
 const max_sequence_bytes = 256
 
+// What has been read, and whether the game fitted the terminal when the latest of it came.
+type Reader { parser: InputParser = InputParser.new(max_sequence_bytes), had_room: Bool = true }
+
+fn Reader.had_room(self) -> Bool { @had_room }
+
+// Returns the cell that's named by each answer in these bytes.
+fn Reader.take_in(edit self, bytes: [u8], has_room: Bool) -> List<(Int, Int)> {
+  @had_room = has_room
+  @parser.push(bytes)
+  var cells = List<(Int, Int)>()
+  while @parser.next_without_alt() is some(event) {
+    if event is :answer(column, row) { cells.push((column, row)) }
+  }
+
+  cells
+}
+
 // Woken when the next question may be due at another time.
 const rescheduled = tasks.Notify.new()
 
-shared port Output = Watch {
-  begin,
-  end,
-  note_read,
-  note_gauge,
-  set_away,
-  question_due,
-  ask,
-  answers_expected_by,
-  is_behind,
-  were_keys_blind,
-  has_warned,
-}
+pub fn is_frame_blocked() -> Bool { Frames.is_any_unfinished() }
+pub fn is_frozen() -> Bool { Asker.is_frozen(Clock.monotonic()) }
+pub fn were_keys_pressed_in_freeze() -> Bool { not KeyBacklog.is_cleared() }
 
-default Output = Watch {}
-
-// Whether a held potato's gauge is full, and if so whether the next frame shows it.
-pub type Gauge = not_full | hidden | shown
-
-type Watch {
-  pending: Int = 0,
-  backlog_time_left: Duration = 0s,
-  had_room: Bool = true,
-  questions: Questions = Questions.new(),
-  input: InputParser = InputParser.new(max_sequence_bytes),
-  gauge: Gauge = :not_full,
-  warning: Warning = Warning.new(),
-  // Whether the terminal is being handed back to the shell.
-  is_away: Bool = false,
-}
-
-fn Watch.note_gauge(edit self, gauge: Gauge) {
-  @gauge = gauge
-  match gauge {
-    :not_full => @warning = Warning.new()
-    :hidden => @warning.hide()
-    :shown => {}  // It counts from when the frame is written.
-  }
-}
-
-fn Watch.begin(edit self) {
-  @pending += 1
-  if @gauge is :shown {
-    @warning.draw(@questions.count)
-    rescheduled.wake_all()
-  }
-}
-
-fn Watch.end(edit self, start: MonotonicTime, now: MonotonicTime) {
-  @pending -= 1
-  @warning.note_frame(now - start, now)
-
-  // A link may take the frame as much as a round trip before it brings the keys.
-  if now - start >= shortest_freeze {
-    @backlog_time_left = time_to_read_backlog + (@questions.round_trip else 0s)
-  }
-}
-
-fn Watch.note_read(
-  edit self,
-  bytes: [u8],
-  start: MonotonicTime,
-  now: MonotonicTime,
-  has_room: Bool,
-) {
-  if @backlog_time_left > 0s { @backlog_time_left -= now - start }
-  if @questions.is_frozen(now) {
-    @backlog_time_left = max(@backlog_time_left, time_to_read_backlog)
-  }
-
-  @had_room = has_room
-
-  @input.push(bytes)
-  while @input.next_without_alt() is some(event) {
-    :answer(column, row) = event else continue
-    question = @questions.note_answer((column, row), now) else continue
-    @warning.note_answer(question, now)
-  }
-
-  rescheduled.wake_all()
-}
-
-fn Watch.set_away(edit self, is_away: Bool) {
-  @is_away = is_away
-  rescheduled.wake_all()
-}
-
-fn Watch.question_due(self, now: MonotonicTime) -> MonotonicTime {
-  if @is_away { return MonotonicTime.distant_future() }
-  @questions.next_due(now, is_watched_closely: @warning.is_drawn())
-}
-
-fn Watch.ask(edit self, now: MonotonicTime) -> Text { @questions.ask(now) }
-fn Watch.answers_expected_by(self) -> MonotonicTime? { @questions.answers_expected_by() }
-fn Watch.is_behind(self, now: MonotonicTime) -> Bool { @pending > 0 or @questions.is_frozen(now) }
-fn Watch.were_keys_blind(self) -> Bool { @backlog_time_left > 0s or not @had_room }
-
-fn Watch.has_warned(self, now: MonotonicTime) -> Bool {
-  if @questions.are_answered() { @warning.is_confirmed() } else { @warning.seems_shown(now) }
-}
-
-// Whether the terminal is frozen, or a frame is still waiting for it.
-pub fn is_behind() -> Bool { Output.is_behind(Clock.monotonic()) }
-
-// Whether the latest keys were pressed on a terminal that was frozen, or too small for the game.
 // The view itself learns of a new size only after a key that comes with it.
-pub fn were_keys_blind() -> Bool { Output.were_keys_blind() }
+pub fn were_keys_pressed_on_small_screen() -> Bool { not Input.had_room() }
 
-// The view calls this before each frame.
-pub fn note_gauge(gauge: Gauge) { Output.note_gauge(gauge) }
+// Call this before each frame.
+pub fn note_gauge(gauge: Gauge) { WarningTimer.note_gauge(gauge) }
 
 // Whether the terminal has shown the full gauge for long enough that the potato may drop.
-pub fn has_warned() -> Bool { Output.has_warned(Clock.monotonic()) }
+pub fn has_warned() -> Bool {
+  if Asker.round_trip() is none { return WarningTimer.seems_shown(Clock.monotonic()) }
+  WarningTimer.is_confirmed()
+}
 
 // Runs until it's canceled. A WatchedScreen hears the answers.
 pub fn keep_asking() {
   while not tasks.is_canceled() {
     now = Clock.monotonic()
-    due = Output.question_due(now)
-    if now < due { _ = rescheduled.wait(due - now) } else { _ = ScreenIo.draw(Output.ask(now)) }
+    due = Asker.next_due(now, is_watched_closely: WarningTimer.is_drawn())
+    if now < due { _ = rescheduled.wait(due - now) } else { _ = ScreenIo.draw(Asker.ask(now)) }
   }
 }
 
 // Reads the answers that are still on their way, which would otherwise be typed at the shell.
 pub fn collect_answers() {
-  while Output.answers_expected_by() is some(deadline) {
+  while Asker.answers_expected_by() is some(deadline) {
     // It takes a byte at a time, so as to leave the shell whatever is typed after them.
     input = tasks.limit_waits(deadline - Clock.monotonic(), () => watched_read(1))
     if input is not :bytes(_) { return }
   }
 }
 
+fn watched_draw(frame: Str) -> ScreenIo.draw {
+  start = Clock.monotonic()
+  Frames.note_started()
+  WarningTimer.note_frame_started(Asker.next_number())
+  if WarningTimer.is_drawn() { rescheduled.wake_all() }
+
+  drawn = ScreenIo.draw(frame)
+  now = Clock.monotonic()
+  Frames.note_finished()
+  WarningTimer.note_frame_finished(now - start, now)
+  if now - start >= shortest_freeze { KeyBacklog.note(:blocked_frame(Asker.round_trip() else 0s)) }
+  drawn
+}
+
 fn watched_read(max_bytes: Size) -> ScreenIo.read {
   start = Clock.monotonic()
   input = ScreenIo.read(max_bytes)
+  now = Clock.monotonic()
+
+  // This comes before the answers, since they end the freeze that held any keys beside them.
+  took = now - start
+  KeyBacklog.note(
+    if Asker.is_frozen(now) { :read_while_frozen(took) } else { :read_while_awake(took) }
+  )
+
   bytes: [u8] = if input is :bytes(read) { read } else { [] }
-  Output.note_read(bytes, start, Clock.monotonic(), picture.fits(ScreenIo.size()))
+  for cell in Input.take_in(bytes, picture.fits(ScreenIo.size())) {
+    if Asker.note_answer(cell, now) is some(question) { WarningTimer.note_answer(question, now) }
+  }
+
+  rescheduled.wake_all()
   input
+}
+
+fn set_suspended(is_suspended: Bool) {
+  Asker.set_suspended(is_suspended)
+  rescheduled.wake_all()
 }
 
 pub data WatchedScreen {}
@@ -163,21 +150,14 @@ pub data WatchedScreen {}
 pub WatchedScreen is ScreenIo {
   forward size, palette, is_full_screen, hold, release, write, wait_for_resize
 
-  fn draw(self, text: Str) -> ScreenIo.draw {
-    start = Clock.monotonic()
-    Output.begin()
-    drawn = ScreenIo.draw(text)
-    Output.end(start, Clock.monotonic())
-    drawn
-  }
-
+  fn draw(self, text: Str) -> ScreenIo.draw { watched_draw(text) }
   fn read(self, max_bytes: Size) -> ScreenIo.read { watched_read(max_bytes) }
 
   fn suspend(self) -> ScreenIo.suspend {
-    Output.set_away(true)
+    set_suspended(true)
     collect_answers()
     resumed = ScreenIo.suspend()
-    Output.set_away(false)
+    set_suspended(false)
     resumed
   }
 }

@@ -22,19 +22,25 @@ const box_rows = 10
 type Question { number: Int, cell: (Int, Int), asked_at: MonotonicTime }
 
 pub type Questions {
-  pub readonly count: Int = 0,
+  count: Int = 0,
   // Those with no answer yet, oldest first.
   open: List<Question> = [],
   // The time that the quickest answer took. It's none if the terminal has never answered.
-  pub readonly round_trip: Duration? = none,
+  round_trip: Duration? = none,
   last_asked_at: MonotonicTime = MonotonicTime.distant_past(),
   last_answer_at: MonotonicTime = MonotonicTime.distant_past(),
+  // Nothing is asked while the terminal is being handed back to the shell.
+  is_suspended: Bool = false,
 }
 
 pub fn Questions.new() -> Questions { Questions {} }
-pub fn Questions.are_answered(self) -> Bool { @round_trip is not none }
+pub fn Questions.next_number(self) -> Int { @count }
+pub fn Questions.round_trip(self) -> Duration? { @round_trip }
+fn Questions.are_answered(self) -> Bool { @round_trip is not none }
+pub fn Questions.set_suspended(edit self, is_suspended: Bool) { @is_suspended = is_suspended }
 
 pub fn Questions.next_due(self, now: MonotonicTime, is_watched_closely: Bool) -> MonotonicTime {
+  if @is_suspended { return MonotonicTime.distant_future() }
   if is_watched_closely and @are_answered() and not @is_frozen(now) {
     @last_asked_at + close_interval
   } else if @open.is_empty() {

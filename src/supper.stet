@@ -12,6 +12,7 @@ import ./potato {
 }
 
 pub const ticks_per_second = 20
+pub const tick_length = 1s / ticks_per_second
 
 // In each tick the stick closes one part in this many of the gap to what it's stuck in.
 const stick_slowness = 4

@@ -7,11 +7,9 @@ import ./hands { Walk }
 import ./help_scene
 import ./picture { Picture, gold, muted, screen_columns, screen_rows }
 import ./pit_scene
-import ./supper { Action, ticks_per_second }
+import ./supper { Action, tick_length }
 import ./table_scene
 import ./walk_scene
-
-const tick = 1s / ticks_per_second
 
 const pit_keys: [(Key, Action)] = [
   (:left, :move(:left)),
@@ -65,10 +63,10 @@ fn handle_events(edit app: App) {
       if ui.is_pressed(key) { app.act(action) }
     }
 
-    if ui.is_pressed(:char('w')) and not display.were_keys_blind() { app.wait() }
+    if ui.is_pressed(:char('w')) and may_wait() { app.wait() }
     if ui.is_pressed(:char('p')) { app.is_paused = true }
 
-    if ui.every("tick", tick) and may_tick(app) { app.tick() }
+    if ui.every("tick", tick_length) and may_tick(app) { app.tick() }
 
     // A drop that waits for the terminal's answer comes with it, and not a whole tick later.
     ui.on_event(event => {
@@ -80,7 +78,13 @@ fn handle_events(edit app: App) {
 
 // Time also stops while the terminal is behind, and before a drop until it has shown the warning.
 fn may_tick(app: App) -> Bool {
-  not display.is_behind() and (not app.game.hands.is_about_to_drop() or display.has_warned())
+  not display.is_frame_blocked()
+    and not display.is_frozen()
+    and (not app.game.hands.is_about_to_drop() or display.has_warned())
+}
+
+fn may_wait() -> Bool {
+  not display.were_keys_pressed_in_freeze() and not display.were_keys_pressed_on_small_screen()
 }
 
 fn scene(app: App) -> Picture {

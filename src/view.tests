@@ -35,7 +35,7 @@ fn Player.press(edit self, keys: Str) -> Text {
 fn Player.wait(edit self, ticks: Int) -> Text {
   var screen = Text()
   for _ in 0..ticks {
-    @session.advance(tick)
+    @session.advance(tick_length)
     screen = @look()
   }
 
