@@ -1,6 +1,6 @@
 // Watches what's written to the terminal and read from it, to tell whether it's keeping up. That's
 // needed because term_ui's timers wait only half a second for a terminal that has stopped taking
-// output, and then run on without sending it their frames.
+// output, and then run on without sending it their frames. pace.stet says what the game does then.
 import screen_io { ScreenIo }
 import tasks
 import extra/tui { InputParser }
@@ -127,9 +127,8 @@ fn watched_read(max_bytes: Size) -> ScreenIo.read {
 
   // This comes before the answers, since they end the freeze that held any keys beside them.
   took = now - start
-  KeyBacklog.note(
-    if Asker.is_frozen(now) { :read_while_frozen(took) } else { :read_while_awake(took) }
-  )
+  was_frozen = Asker.is_frozen(now)
+  KeyBacklog.note(if was_frozen { :read_while_frozen(took) } else { :read_while_awake(took) })
 
   bytes: [u8] = if input is :bytes(read) { read } else { [] }
   for cell in Input.take_in(bytes, picture.fits(ScreenIo.size())) {

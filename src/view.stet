@@ -2,12 +2,12 @@
 import extra/term_ui as ui
 import extra/tui { Key }
 import ./app { App }
-import ./display
 import ./hands { Walk }
 import ./help_scene
+import ./pace { Mode }
 import ./picture { Picture, gold, muted, screen_columns, screen_rows }
 import ./pit_scene
-import ./supper { Action, tick_length }
+import ./supper { Action }
 import ./table_scene
 import ./walk_scene
 
@@ -31,60 +31,36 @@ fn walk_keys(walk: Walk) -> List<(Key, Action)> {
 pub fn show(edit app: App) {
   if ui.is_pressed(:char('q')) { ui.quit() }
   ui.with_size((columns, rows) => {
-    // Time stops on a screen that's too small, since a gauge could fill out of sight.
-    if not picture.fits((columns, rows)) {
-      note_gauge(app, is_in_sight: false)
-      return ui.text(
-        "Paused. Supper needs {screen_columns} columns and {screen_rows} rows. q quits."
-      )
+    mode = pace.mode(app, (columns, rows))
+    handle_keys(edit app, mode)
+    if mode is :playing { pace.run_clock(edit app) }
+    pace.note_gauge(app, (columns, rows))
+    if mode is :too_small {
+      ui.text("Paused. Supper needs {screen_columns} columns and {screen_rows} rows. q quits.")
+    } else {
+      ui.canvas((edit frame) => scene(app).draw(edit frame, app.palette))
     }
-
-    handle_events(edit app)
-    note_gauge(app, is_in_sight: not app.is_paused)
-    ui.canvas((edit frame) => scene(app).draw(edit frame, app.palette))
   })
 }
 
-fn note_gauge(app: App, is_in_sight: Bool) {
-  display.note_gauge(
-    if not app.game.hands.must_toss() { :not_full } else if is_in_sight { :shown } else { :hidden }
-  )
-}
-
-fn handle_events(edit app: App) {
-  if app.is_paused {
-    if ui.is_pressed(:char(' ')) or ui.is_pressed(:char('p')) { app.is_paused = false }
-  } else if app.has_counted() {
-    if ui.is_pressed(:char('n')) { app.light_another_fire() }
-    if ui.is_pressed(:char('k')) { app.switch_kind() }
-  } else {
-    keys = if app.game.hands.walk is some(walk) { walk_keys(walk) } else { copy pit_keys }
-    for (key, action) in keys {
-      if ui.is_pressed(key) { app.act(action) }
+fn handle_keys(edit app: App, mode: Mode) {
+  match mode {
+    :too_small => {}
+    :in_help => if ui.is_pressed(:char(' ')) or ui.is_pressed(:char('p')) { app.is_paused = false }
+    :counted => {
+      if ui.is_pressed(:char('n')) { app.light_another_fire() }
+      if ui.is_pressed(:char('k')) { app.switch_kind() }
     }
+    :playing => {
+      keys = if app.game.hands.walk is some(walk) { walk_keys(walk) } else { copy pit_keys }
+      for (key, action) in keys {
+        if ui.is_pressed(key) { app.act(action) }
+      }
 
-    if ui.is_pressed(:char('w')) and may_wait() { app.wait() }
-    if ui.is_pressed(:char('p')) { app.is_paused = true }
-
-    if ui.every("tick", tick_length) and may_tick(app) { app.tick() }
-
-    // A drop that waits for the terminal's answer comes with it, and not a whole tick later.
-    ui.on_event(event => {
-      if event is :answer(..) and app.game.hands.is_about_to_drop() and may_tick(app) { app.tick() }
-      false
-    })
+      if ui.is_pressed(:char('w')) and pace.may_wait() { app.wait() }
+      if ui.is_pressed(:char('p')) { app.is_paused = true }
+    }
   }
-}
-
-// Time also stops while the terminal is behind, and before a drop until it has shown the warning.
-fn may_tick(app: App) -> Bool {
-  not display.is_frame_blocked()
-    and not display.is_frozen()
-    and (not app.game.hands.is_about_to_drop() or display.has_warned())
-}
-
-fn may_wait() -> Bool {
-  not display.were_keys_pressed_in_freeze() and not display.were_keys_pressed_on_small_screen()
 }
 
 fn scene(app: App) -> Picture {

@@ -5,7 +5,7 @@ import ./heat { degrees }
 import ./picture { Palette }
 import ./players { dig_up, go_to, juggle, spot_of, wait }
 import ./screens { Screen }
-import ./supper { Supper }
+import ./supper { Supper, tick_length }
 
 type Player { app: App, session: ui.Session }
 
