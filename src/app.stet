@@ -1,7 +1,7 @@
 // The state of the whole program, around the supper that's being played.
 import ./friends { friend_count }
 import ./hands { gauge_cells }
-import ./orders { Orders }
+import ./orders { Kind, Orders }
 import ./picture { Palette }
 import ./supper { Action, Supper, ticks_per_second }
 import ./table_scene { ticks_to_cut_all }
@@ -23,8 +23,8 @@ pub fn App.new(seed: Int, palette: Palette, is_picky: Bool = false) -> App {
   App { seed, game: Supper.new(seed), palette, is_picky }
 }
 
-pub fn App.orders(self) -> Orders? {
-  if @is_picky { Orders.new(@seed) } else { none }
+pub fn App.kind(self) -> Kind {
+  if @is_picky { :picky(Orders.new(@seed)) } else { :ordinary }
 }
 
 pub fn App.act(edit self, action: Action) {

@@ -1,8 +1,10 @@
-// How picky friends want their potatoes cooked. At an ordinary supper there are no orders.
+// The two kinds of supper, and how picky friends want their potatoes cooked.
 must only panic explicitly
 
 import ./friends { Friend, friend_count }
 import ./potato { Doneness, Potato, layer_count }
+
+pub type Kind = ordinary | picky(Orders)
 
 // This many layers should be burnt, from the skin inward, and the rest should be fluffy.
 pub table Order | burnt_layers: Int {

@@ -1,12 +1,12 @@
 // The lines below the pit, which say what has just happened or what the stick has found.
 import ./heat { degrees }
-import ./orders { Orders }
+import ./orders { Kind, Orders }
 import ./picture { Picture, alarm, cream }
 import ./supper { Supper }
 
-pub fn draw(edit picture: Picture, game: Supper, picky: Orders?) {
+pub fn draw(edit picture: Picture, game: Supper, kind: Kind) {
   picture.write(2, 20, remark(game), if game.news is :fumbled(_) { alarm } else { cream })
-  if picky is some(orders) { picture.write(2, 21, picky_remark(game, orders)) }
+  if kind is :picky(orders) { picture.write(2, 21, picky_remark(game, orders)) }
 }
 
 fn remark(game: Supper) -> Text {

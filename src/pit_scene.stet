@@ -1,7 +1,7 @@
 // The fire pit from above: its stones, its patches, and the marks and the stick on top of them.
 import ./friends { Friend }
 import ./heat { Heat, degrees }
-import ./orders { Orders }
+import ./orders { Kind }
 import ./patch { Lettering, Patch, initial_cell, mark_cell, patch_size, pit_left, pit_top }
 import ./patch_256
 import ./patch_shades
@@ -28,12 +28,12 @@ table lettering(palette: Palette) -> Lettering {
   :shades     => patch_shades.lettering
 }
 
-pub fn draw(edit picture: Picture, game: Supper, palette: Palette, picky: Orders? = none) {
+pub fn draw(edit picture: Picture, game: Supper, palette: Palette, kind: Kind = :ordinary) {
   draw_heading(edit picture, game.pit)
   draw_stones(edit picture, palette)
-  for spot in all_spots { draw_patch(edit picture, game, spot, palette, picky) }
-  pit_panel.draw(edit picture, game, picky)
-  pit_remarks.draw(edit picture, game, picky)
+  for spot in all_spots { draw_patch(edit picture, game, spot, palette, kind) }
+  pit_panel.draw(edit picture, game, kind)
+  pit_remarks.draw(edit picture, game, kind)
   rake = if game.stick.pose is :raking { "lift the rake" } else { "rake" }
   picture.write_keys(22, [
     ("Arrows", "move"),
@@ -70,7 +70,7 @@ fn draw_stone(edit picture: Picture, left: Int, top: Int, size: (Int, Int), pale
   })
 }
 
-fn draw_patch(edit picture: Picture, game: Supper, spot: Spot, palette: Palette, picky: Orders?) {
+fn draw_patch(edit picture: Picture, game: Supper, spot: Spot, palette: Palette, kind: Kind) {
   patch = Patch.of(game, spot)
   match palette {
     :true_color => patch_true_color.paint(edit picture, patch, game.pit, game.ticks)
@@ -80,7 +80,7 @@ fn draw_patch(edit picture: Picture, game: Supper, spot: Spot, palette: Palette,
 
   if patch.has_found_potato and game.owner_at(:buried(spot)) is some(owner) {
     draw_reading(edit picture, patch, game.reading_at(spot), lettering(palette))
-    if picky is not none { draw_initial(edit picture, patch, owner, lettering(palette)) }
+    if kind is :picky(_) { draw_initial(edit picture, patch, owner, lettering(palette)) }
   } else if patch.is_probed {
     draw_lumps(edit picture, patch, game.lumps_around(spot))
   }

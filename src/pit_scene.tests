@@ -1,11 +1,15 @@
+import ./orders { Orders }
 import ./picture { Rgb }
 import ./pit { full_heap }
 import ./players { dig_up, go_to, juggle, probe_bos_until, spot_of, step_toward, wait }
 import ./screens { Look, Screen, channels, look_of }
 import ./supper { Action }
 
-fn look(game: Supper, palette: Palette = :true_color, picky: Orders? = none) -> Screen {
-  Screen.showing(palette, (edit picture) => draw(edit picture, game, palette, picky))
+// The picky supper that seed 7 gives.
+const picky_7 = Kind.picky(Orders.new(7))
+
+fn look(game: Supper, palette: Palette = :true_color, kind: Kind = :ordinary) -> Screen {
+  Screen.showing(palette, (edit picture) => draw(edit picture, game, palette, kind))
 }
 
 // What's written in the middle of a patch.
@@ -252,12 +256,12 @@ fn is_shade(char: Char) -> Bool { char is ' ' | '░' | '▒' | '▓' | '█' }
 // Reads the whole pit without colors, where cooler ash is blank, hot ash is ░, the stones and a
 // found potato are ▒, and embers are █.
 fn expect_true_shades(game: Supper) {
-  expect_true_shades_with(game, none)
-  expect_true_shades_with(game, Orders.new(7))
+  expect_true_shades_with(game, :ordinary)
+  expect_true_shades_with(game, picky_7)
 }
 
-fn expect_true_shades_with(game: Supper, picky: Orders?) {
-  (screen, in_color) = (look(game, :shades, picky), look(game, :true_color, picky))
+fn expect_true_shades_with(game: Supper, kind: Kind) {
+  (screen, in_color) = (look(game, :shades, kind), look(game, :true_color, kind))
   stones = screen.stones()
   expect stones.all(char => char is '▒' | ' ') and stones.count(char => char == '▒') > 100
 
@@ -329,15 +333,15 @@ test "with few colors or none, a full heap on a potato hides nothing, from first
   expect game.pit.embers_at(spot) > full_heap * 99 / 100
   while not game.is_over {
     expect_true_shades(game)
-    expect_true_glow(game, Orders.new(7))
+    expect_true_glow(game, picky_7)
     wait(edit game, 100)
   }
 }
 
 // Reads the whole pit as a terminal of 256 colors shows it.
-fn expect_true_glow(game: Supper, picky: Orders?) {
-  screen = Screen.showing_in_256((edit picture) => draw(edit picture, game, :ansi256, picky))
-  in_true_color = look(game, :true_color, picky)
+fn expect_true_glow(game: Supper, kind: Kind) {
+  screen = Screen.showing_in_256((edit picture) => draw(edit picture, game, :ansi256, kind))
+  in_true_color = look(game, :true_color, kind)
   var cooking = List<Int>(), burning = List<Int>()
   for spot in all_spots {
     (pixels, heat) = (screen.patch_pixels(spot), game.pit.heat_at(spot))
@@ -378,11 +382,11 @@ test "in 256 colors, every patch shows its heat, its embers and its marks, whate
 ) {
   set_time_limit(120s)
   var game = Supper.new(Int(seed))
-  picky = if is_picky { Orders.new(7) } else { none }
-  expect_true_glow(game, picky)
+  kind: Kind = if is_picky { picky_7 } else { :ordinary }
+  expect_true_glow(game, kind)
   for chore in chores {
     do_chore(edit game, chore)
-    expect_true_glow(game, picky)
+    expect_true_glow(game, kind)
   }
 }
 
@@ -410,7 +414,7 @@ test "the list of friends says who has been served" {
 }
 
 fn picky_look(game: Supper, palette: Palette = :true_color) -> Screen {
-  look(game, palette, Orders.new(7))
+  look(game, palette, picky_7)
 }
 
 // The letters on a patch.

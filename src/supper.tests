@@ -1,5 +1,5 @@
 import ./heat { degrees }
-import ./orders { Orders }
+import ./orders { Kind, Orders }
 import ./players { dig_up, go_to, juggle, spot_of, wait }
 import ./picture { Palette }
 import ./pit_scene
@@ -62,9 +62,9 @@ fn reburied(game: Supper, is_out_of_reach: fn(Spot) -> Bool) -> Supper {
 
 // The pit at both kinds of supper, in each palette.
 fn pit_screens(game: Supper) -> List<Screen> {
-  kinds: [Orders?; 2] = [none, Orders.new(0)]
-  kinds.flat_map(picky => Palette.all.map(palette => {
-    Screen.showing(palette, (edit picture) => pit_scene.draw(edit picture, game, palette, picky))
+  kinds = [Kind.ordinary, :picky(Orders.new(0))]
+  kinds.flat_map(kind => Palette.all.map(palette => {
+    Screen.showing(palette, (edit picture) => pit_scene.draw(edit picture, game, palette, kind))
   }))
 }
 

@@ -1,6 +1,6 @@
 // The end of supper: the potatoes are cut open one by one, and then counted.
 import ./friends { Friend, friend_count }
-import ./orders { Order, Orders }
+import ./orders { Kind, Order, Orders }
 import ./picture { Picture, Rgb, alarm, cream, fraction, gold, mix, muted, night, speckle }
 import ./potato { Doneness, Layer, Potato, charcoal, heart, layer_count }
 import ./scenery { jacket }
@@ -38,7 +38,7 @@ table verdict(score: Int) -> Str {
 }
 
 // `ticks` is the time since supper ended.
-pub fn draw(edit picture: Picture, game: Supper, ticks: Int, picky: Orders? = none) {
+pub fn draw(edit picture: Picture, game: Supper, ticks: Int, kind: Kind = :ordinary) {
   tally = Tally.of(game)
   picture.center(40, 0, if game.pit.is_dead() { "THE FIRE IS OUT" } else { "SUPPER TIME" }, gold)
   for seat, friend in tally.everyone() {
@@ -46,9 +46,9 @@ pub fn draw(edit picture: Picture, game: Supper, ticks: Int, picky: Orders? = no
     draw_setting(edit picture, seat, friend, ending)
     if ticks < (seat + 1) * ticks_per_cut { continue }
     draw_cut_open(edit picture, seat, cut)
-    match picky {
-      some(orders) => draw_judgment(edit picture, seat, game, orders, friend, ending)
-      none => draw_comment(edit picture, seat, comment(cut, ending))
+    match kind {
+      :picky(orders) => draw_judgment(edit picture, seat, game, orders, friend, ending)
+      :ordinary => draw_comment(edit picture, seat, comment(cut, ending))
     }
   }
 
@@ -59,13 +59,13 @@ pub fn draw(edit picture: Picture, game: Supper, ticks: Int, picky: Orders? = no
     "{tally.in_ashes.size} left in the ashes",
   ]
 
-  (scored, score, best) = match picky {
-    some(orders) => ("Points", picky_score(game, orders), friend_count * best_points)
-    none => ("Fluffy layers served", tally.score(game), best_score)
+  (scored, score, best) = match kind {
+    :picky(orders) => ("Points", picky_score(game, orders), friend_count * best_points)
+    :ordinary => ("Fluffy layers served", tally.score(game), best_score)
   }
 
   picture.center(40, 21, "{counts.join(", ")}. {scored}: {score} of {best}.")
-  picture.center(40, 22, verdict(if picky is none { score } else { score / 2 }), gold)
+  picture.center(40, 22, verdict(if kind is :ordinary { score } else { score / 2 }), gold)
 }
 
 fn ending_of(tally: Tally, friend: Friend) -> Ending {

@@ -234,7 +234,7 @@ test "a potato is heavenly just if it's on a plate and fluffy right through" (cu
 
 fn picky_screen(game: Supper, seed: Int, palette: Palette) -> Screen {
   Screen.showing(palette, (edit picture) => {
-    draw(edit picture, game, ticks_to_cut_all, Orders.new(seed))
+    draw(edit picture, game, ticks_to_cut_all, :picky(Orders.new(seed)))
   })
 }
 

@@ -69,7 +69,7 @@ fn scene(app: App) -> Picture {
     if app.is_picky { help_scene.draw_picky(edit picture) } else { help_scene.draw(edit picture) }
     picture.write_keys(23, [("Space", "play"), ("q", "quit")])
   } else if app.game.is_over {
-    table_scene.draw(edit picture, app.game, app.ticks_since_supper, app.orders())
+    table_scene.draw(edit picture, app.game, app.ticks_since_supper, app.kind())
     if app.has_counted() {
       other_kind = if app.is_picky { "ordinary supper" } else { "picky supper" }
       picture.write_keys(23, [("n", "new fire"), ("k", other_kind), ("q", "quit")])
@@ -81,7 +81,7 @@ fn scene(app: App) -> Picture {
       picture.center(66, 23, "seed {app.seed}", muted)
     }
   } else if app.game.hands.walk is some(walk) {
-    walk_scene.draw(edit picture, app.game, walk, app.orders())
+    walk_scene.draw(edit picture, app.game, walk, app.kind())
     if app.awaits_first_toss() {
       picture.center(40, 9, "Toss with Space before a gauge fills, and blow with Up.")
       picture.center(40, 10, "This once, time waits for your first toss.", gold)
@@ -89,7 +89,7 @@ fn scene(app: App) -> Picture {
 
     picture.write_keys(23, [("p", "pause"), ("q", "quit")])
   } else {
-    pit_scene.draw(edit picture, app.game, app.palette, app.orders())
+    pit_scene.draw(edit picture, app.game, app.palette, app.kind())
     picture.write_keys(23, [("c", "call supper now"), ("p", "pause and help"), ("q", "quit")])
   }
 

@@ -2,7 +2,7 @@
 import ./friends { Friend }
 import ./hands { Hands, Side, Walk, breath_ticks, flight_ticks, gauge_cells }
 import ./heat { degrees }
-import ./orders { Orders }
+import ./orders { Kind }
 import ./picture {
   Picture, Rgb, alarm, cream, fraction, gold, gradient, mix, muted, night, speckle,
 }
@@ -46,11 +46,11 @@ table middle_of(side: Side) -> Int {
   :right => 58
 }
 
-pub fn draw(edit picture: Picture, game: Supper, walk: Walk, picky: Orders? = none) {
+pub fn draw(edit picture: Picture, game: Supper, walk: Walk, kind: Kind = :ordinary) {
   friend = game.owner_at(:in_hand) else panic("there's a potato in hand during a walk")
   draw_heading(edit picture, game.pit)
   picture.write(63, 0, "{friend.title}'s potato", friend.shirt)
-  if picky is some(orders) {
+  if kind is :picky(orders) {
     picture.write(63, 1, "ordered {orders.order_of(friend)}", friend.shirt)
   }
 
