@@ -3,8 +3,8 @@ import ./friends { Friend }
 import ./heat { degrees }
 import ./pit { Spot, all_spots }
 import ./players { dig_up, go_to, juggle, spot_of, wait }
+import ./score { Score }
 import ./supper { Supper, ticks_per_second }
-import ./tally { Tally }
 
 const fires = 12
 
@@ -23,7 +23,7 @@ fn dig_blindly(seed: Int, seconds: Int) -> Int {
   var game = Supper.new(seed)
   wait(edit game, seconds * ticks_per_second)
   for friend in Friend.all { serve(edit game, friend) }
-  Tally.of(game).score(game)
+  Score.of(game, :ordinary).points
 }
 
 fn drag(edit game: Supper, from: Spot, to: Spot) {
@@ -66,7 +66,7 @@ fn cook_with_care(seed: Int) -> Int {
     }
   }
 
-  Tally.of(game).score(game)
+  Score.of(game, :ordinary).points
 }
 
 test "the stick and the rake beat any amount of blind waiting" {

@@ -46,6 +46,11 @@ pub fn Orders.order_of(self, friend: Friend) -> Order {
   first_orders[(Int(friend) + @shift) % friend_count]
 }
 
+// Nobody orders anything at an ordinary supper.
+pub fn Kind.order_of(self, friend: Friend) -> Order? {
+  if self is :picky(orders) { orders.order_of(friend) } else { none }
+}
+
 pub proof fn orders_pass_along(seed: Int, next: Int) {
   require next == seed + 1
   claim Orders.new(next).order_of(:ada) == Orders.new(seed).order_of(:bo)

@@ -1,11 +1,13 @@
 // The end of supper: the potatoes are cut open one by one, and then counted.
+import ./comments { comment, verdict_on }
 import ./friends { Friend, friend_count }
-import ./orders { Kind, Order, Orders }
+import ./orders { Kind, Order }
 import ./picture { Picture, Rgb, alarm, cream, fraction, gold, mix, muted, night, speckle }
 import ./potato { Doneness, Layer, Potato, charcoal, heart, layer_count }
 import ./scenery { jacket }
-import ./supper { Supper }
-import ./tally { Tally, best_points, picky_points, picky_score }
+import ./score { Score, points_from }
+import ./supper { Place, Supper }
+import ./tally { Tally }
 
 const ticks_per_cut = 12
 pub const ticks_to_cut_all = ticks_per_cut * friend_count
@@ -14,7 +16,6 @@ const setting_width = 16
 const potato_top = 6
 const potato_size = (14, 18)
 const layer_names = ["skin", "outer", "middle", "inner", "heart"]
-const best_score = friend_count * layer_count
 
 table Ending | caption: Str  | color: Rgb | dish: Rgb {
   plated     | "on a plate"  | cream      | 0xc8d4e8
@@ -28,13 +29,16 @@ table word_color(doneness: Doneness) -> Rgb {
   :burnt  => 0xd0704a
 }
 
-table verdict(score: Int) -> Str {
-  0       => "Who brought the emergency sandwiches?"
-  1..=9   => "Everyone says they weren't that hungry anyway."
-  10..=16 => "Nothing that a lot of butter won't hide."
-  17..=21 => "A fine supper. Someone gets out a guitar."
-  22..=24 => "They'll talk about these potatoes for years."
-  else    => "Perfect. The fire itself is proud of you."
+table ending_of(place: Place) -> Ending {
+  :on_plate  => :plated
+  :in_dirt   => :fallen
+  :buried(_) => :forgotten
+  :in_hand   => panic("supper never ends in the middle of a walk")
+}
+
+table name_of_points(kind: Kind) -> Str {
+  :ordinary => "Fluffy layers served"
+  :picky(_) => "Points"
 }
 
 // `ticks` is the time since supper ended.
@@ -42,14 +46,14 @@ pub fn draw(edit picture: Picture, game: Supper, ticks: Int, kind: Kind = :ordin
   tally = Tally.of(game)
   picture.center(40, 0, if game.pit.is_dead() { "THE FIRE IS OUT" } else { "SUPPER TIME" }, gold)
   for seat, friend in tally.everyone() {
-    (cut, ending) = (game.potato_of(friend), ending_of(tally, friend))
-    draw_setting(edit picture, seat, friend, ending)
+    (place, cut) = (game.place_of(friend), game.potato_of(friend))
+    draw_setting(edit picture, seat, friend, ending_of(place))
     if ticks < (seat + 1) * ticks_per_cut { continue }
+
+    (order, points) = (kind.order_of(friend), points_from(game, kind, friend))
     draw_cut_open(edit picture, seat, cut)
-    match kind {
-      :picky(orders) => draw_judgment(edit picture, seat, game, orders, friend, ending)
-      :ordinary => draw_comment(edit picture, seat, comment(cut, ending))
-    }
+    draw_comment(edit picture, seat, comment(place, cut, order, points))
+    if order is some(wanted) { draw_order(edit picture, seat, game, friend, wanted, points) }
   }
 
   if ticks < ticks_to_cut_all { return }
@@ -57,20 +61,11 @@ pub fn draw(edit picture: Picture, game: Supper, ticks: Int, kind: Kind = :ordin
     "{tally.on_plates.size} served",
     "{tally.in_dirt.size} dropped",
     "{tally.in_ashes.size} left in the ashes",
-  ]
+  ].join(", ")
 
-  (scored, score, best) = match kind {
-    :picky(orders) => ("Points", picky_score(game, orders), friend_count * best_points)
-    :ordinary => ("Fluffy layers served", tally.score(game), best_score)
-  }
-
-  picture.center(40, 21, "{counts.join(", ")}. {scored}: {score} of {best}.")
-  picture.center(40, 22, verdict(if kind is :ordinary { score } else { score / 2 }), gold)
-}
-
-fn ending_of(tally: Tally, friend: Friend) -> Ending {
-  if tally.on_plates.has(friend) { return :plated }
-  if tally.in_dirt.has(friend) { :fallen } else { :forgotten }
+  score = Score.of(game, kind)
+  picture.center(40, 21, "{counts}. {name_of_points(kind)}: {score.points} of {score.best}.")
+  picture.center(40, 22, verdict_on(score), gold)
 }
 
 // A friend's name, and their whole potato on whatever it lies on.
@@ -106,33 +101,29 @@ fn draw_comment(edit picture: Picture, seat: Int, said: Str) {
   picture.center(seat * setting_width + 8, 19, "\"{said}\"")
 }
 
-// What a picky friend ordered, what they say, and the points that they give.
-fn draw_judgment(
+// What a picky friend ordered, whether it was served hot, and the points that they give.
+fn draw_order(
   edit picture: Picture,
   seat: Int,
   game: Supper,
-  orders: Orders,
   friend: Friend,
-  ending: Ending,
+  order: Order,
+  points: Int,
 ) {
   left = seat * setting_width
-  (order, cut) = (orders.order_of(friend), game.potato_of(friend))
   picture.write(left + 2, 18, "order", friend.shirt)
   picture.write(left + 9, 18, order.name, friend.shirt)
 
-  points = picky_points(game, orders, friend)
-  earned = points.with_noun("pt", "pts")
-  if ending is :plated {
-    heat = if game.has_hot_plate(friend) { "hot" } else { "not hot" }
-    draw_comment(edit picture, seat, picky_comment(cut, order, points))
-    picture.center(left + 8, 20, "{heat}, {earned}", friend.shirt)
-  } else {
-    draw_comment(edit picture, seat, comment(cut, ending))
-    picture.center(left + 8, 20, earned, friend.shirt)
+  heat = match game.place_of(friend) {
+    :on_plate => if game.has_hot_plate(friend) { "hot, " } else { "not hot, " }
+    else => ""
   }
+
+  picture.center(left + 8, 20, heat + points.with_noun("pt", "pts"), friend.shirt)
 }
 
-// The three kinds also differ in brightness, which is all that a terminal without colors shows.
+// Raw, fluffy and burnt also differ in brightness, which is all that a terminal without colors
+// shows.
 fn flesh_color(layer: Layer, grain: F64) -> Rgb {
   cooked = fraction(layer.cooking, charcoal)
   match layer.doneness() {
@@ -140,26 +131,4 @@ fn flesh_color(layer: Layer, grain: F64) -> Rgb {
     :fluffy => mix(mix(0xfffbe6, 0xf4be4c, 1.5 * cooked), 0xf0d890, 0.3 * grain)
     :burnt => mix(0x4a2612, 0x16100e, 3.0 * cooked - 2.3 + 0.3 * grain)
   }
-}
-
-fn comment(cut: Potato, ending: Ending) -> Str {
-  (raw, burnt) = (cut.count(:raw), cut.count(:burnt))
-  match ending {
-    :fallen => "Gritty."
-    :forgotten => "There it is."
-    :plated if raw > 0 and burnt > 0 => "Both? How?"
-    :plated if raw >= 3 => "Is it a rock?"
-    :plated if raw > 0 => "Crunchy..."
-    :plated if burnt >= 3 => "Nice coal."
-    :plated if burnt > 0 => "Smoky!"
-    :plated => "Heavenly!"
-  }
-}
-
-// What a picky friend says of a potato on their plate.
-fn picky_comment(cut: Potato, order: Order, points: Int) -> Str {
-  if points == best_points { return "Heavenly!" }
-  if order.layers_as_ordered(cut) == layer_count { return "Bit cold." }
-  if cut.count(:raw) > 0 { return "Crunchy..." }
-  if order.finds_too_burnt(cut) { "Too burnt!" } else { "Too pale!" }
 }

@@ -1,4 +1,6 @@
+import ./comments { verdict }
 import ./heat { degree }
+import ./orders { Orders }
 import ./picture { Palette }
 import ./players { dig_up, juggle, probe_bos_until, wait }
 import ./screens { Screen, channels }
@@ -201,37 +203,6 @@ test "a potato that's still buried is cut as it was" {
     == (0, `in the ash: fluffy fluffy fluffy raw raw "There it is."`)
 }
 
-expect verdict(0).contains("sandwiches") and verdict(25).contains("Perfect")
-expect not verdict(24).contains("Perfect")
-
-test verdict {
-  1  => "Everyone says they weren't that hungry anyway."
-  9  => "Everyone says they weren't that hungry anyway."
-  10 => "Nothing that a lot of butter won't hide."
-  16 => "Nothing that a lot of butter won't hide."
-  17 => "A fine supper. Someone gets out a guitar."
-  21 => "A fine supper. Someone gets out a guitar."
-  22 => "They'll talk about these potatoes for years."
-  24 => "They'll talk about these potatoes for years."
-}
-
-test "a served potato with a raw layer or two is crunchy, unless it has a burnt one too" {
-  (ash, seconds, raw, burnt, said) = each(
-    (180, 65, 1, 0, "Crunchy..."),
-    (180, 55, 2, 0, "Crunchy..."),
-    (400, 30, 2, 1, "Both? How?"),
-  )
-
-  var cut = Potato.new(:huge)
-  for _ in 0..seconds * 20 { cut.bake(ash * degree) }
-  expect (cut.count(:raw), cut.count(:burnt)) == (raw, burnt) and comment(cut, :plated) == said
-}
-
-test "a potato is heavenly just if it's on a plate and fluffy right through" (cut: Potato) {
-  ending = each(Ending.all)
-  expect (comment(cut, ending) == "Heavenly!") == (ending is :plated and cut.count(:fluffy) == 5)
-}
-
 fn picky_screen(game: Supper, seed: Int, palette: Palette) -> Screen {
   Screen.showing(palette, (edit picture) => {
     draw(edit picture, game, ticks_to_cut_all, :picky(Orders.new(seed)))
@@ -365,10 +336,4 @@ test "a picky friend finds an early potato crunchy, and a late one too burnt" {
     == `fluffy fluffy raw raw raw "Crunchy..." not hot, 0 pts`
   expect bos_judgment(served(probe_bos_for(105)))
     == `burnt burnt burnt burnt burnt "Too burnt!" hot, 4 pts`
-}
-
-test "a potato that's both raw and too burnt is crunchy" {
-  var cut = Potato.new(:huge)
-  for _ in 0..600 { cut.bake(400 * degree) }
-  expect Order.fluffy.finds_too_burnt(cut) and picky_comment(cut, :fluffy, 2) == "Crunchy..."
 }

@@ -1,4 +1,5 @@
 import ./players { dig_up, juggle, wait }
+import ./score { Score }
 import ./supper { Action }
 
 test "the count says where each potato ended, and only plates score" {
@@ -11,7 +12,7 @@ test "the count says where each potato ended, and only plates score" {
   game.act(:call_supper)
   tally = Tally.of(game)
   expect tally == Tally { on_plates: [:dev], in_dirt: [:bo], in_ashes: [:ada, :cleo, :esme] }
-  expect tally.score(game) == game.potato_of(:dev).count(:fluffy) > 0
+  expect Score.of(game, :ordinary).points == game.potato_of(:dev).count(:fluffy) > 0
 }
 
 type Step = act(Action) | pause(u8) | fetch(Friend) | juggle_on
