@@ -2,7 +2,7 @@
 import ./friends { Friend }
 import ./heat { degrees }
 import ./pit { Spot, all_spots }
-import ./players { dig_up, go_to, juggle, spot_of, wait }
+import ./players { go_to, pass_ticks, serve, spot_of }
 import ./score { Score }
 import ./supper { Supper, ticks_per_second }
 
@@ -13,15 +13,10 @@ const search_ticks = 30 * ticks_per_second
 
 fn is_buried(game: Supper, friend: Friend) -> Bool { game.place_of(friend) is :buried(_) }
 
-fn serve(edit game: Supper, friend: Friend) {
-  dig_up(edit game, friend)
-  juggle(edit game)
-}
-
 // Ignores the stick and the rake, and digs everything up after this long.
 fn dig_blindly(seed: Int, seconds: Int) -> Int {
   var game = Supper.new(seed)
-  wait(edit game, seconds * ticks_per_second)
+  pass_ticks(edit game, seconds * ticks_per_second)
   for friend in Friend.all { serve(edit game, friend) }
   Score.of(game, :ordinary).points
 }
@@ -44,7 +39,7 @@ fn tend(edit game: Supper, friend: Friend) {
   spot = spot_of(game, friend)
   go_to(edit game, spot)
   game.act(:probe)
-  wait(edit game, ticks_per_second)
+  pass_ticks(edit game, ticks_per_second)
   (ash, has_embers) = (degrees(game.pit.heat_at(spot)), game.pit.embers_at(spot) > 20_000)
   if degrees(game.stick.heat) >= 88 {
     serve(edit game, friend)
@@ -59,7 +54,7 @@ fn tend(edit game: Supper, friend: Friend) {
 
 fn cook_with_care(seed: Int) -> Int {
   var game = Supper.new(seed)
-  wait(edit game, search_ticks)
+  pass_ticks(edit game, search_ticks)
   while not game.is_over {
     for friend in Friend.all {
       if is_buried(game, friend) { tend(edit game, friend) }

@@ -1,5 +1,6 @@
 // What the whole game sends to a terminal that has 256 colors, or none.
 import ./pit { Spot }
+import ./players { start }
 import ./screens { Look, Screen, channels, look_of }
 import ./sittings { play }
 import ./terminals { Setup }
@@ -22,9 +23,13 @@ fn pit_after_a_minute(keys: Str) -> Screen {
   play(:ansi256, Setup {}, [(100ms, "{"w".repeat(12)}{keys}")], 600ms).screen_at(599ms)
 }
 
+fn from_start(right: Int, down: Int) -> Spot {
+  Spot { column: start.column + right, row: start.row + down }
+}
+
 // How red each pixel is that looks like this, in the patch that's this far from the start.
 fn reds(screen: Screen, right: Int, down: Int, look: Look) -> List<Int> {
-  pixels = screen.patch_pixels(Spot { column: 4 + right, row: 2 + down })
+  pixels = screen.patch_pixels(from_start(right, down))
   pixels.filter(pixel => look_of(pixel) == look).map(pixel => channels(pixel).0)
 }
 
@@ -50,6 +55,6 @@ test "in 256 colors, found potatoes stand out from the ash, hot or cool" {
   screen = pit_after_a_minute("\x1b[A \x1b[B\x1b[B ")
   for (down, ash) in [(-1, Look.glow), (1, :gray)] {
     expect reds(screen, 0, down, :potato).size >= 16 and not reds(screen, 0, down, ash).is_empty()
-    expect screen.text(10 + 3 * down, 28, 6) == "?"
+    expect screen.mark(from_start(0, down)) == "?"
   }
 }

@@ -1,7 +1,10 @@
 import ./orders { Orders }
 import ./picture { Rgb }
 import ./pit { full_heap }
-import ./players { dig_up, go_to, juggle, probe_bos_until, spot_of, step_toward, wait }
+import ./players {
+  below_start, dig_up, go_to, pass_ticks, probe_bos_for, probe_bos_until, serve, spot_of, start,
+  step_toward,
+}
 import ./screens { Look, Screen, channels, look_of }
 import ./supper { Action }
 
@@ -12,15 +15,10 @@ fn look(game: Supper, palette: Palette = :true_color, kind: Kind = :ordinary) ->
   Screen.showing(palette, (edit picture) => draw(edit picture, game, palette, kind))
 }
 
-// What's written in the middle of a patch.
-fn label(screen: Screen, spot: Spot) -> Text {
-  screen.text(4 + 3 * spot.row, 4 + 6 * spot.column, 6)
-}
-
 fn probe(edit game: Supper, spot: Spot) {
   go_to(edit game, spot)
   game.act(:probe)
-  wait(edit game, 20)
+  pass_ticks(edit game, 20)
 }
 
 fn rake_to(edit game: Supper, spot: Spot) {
@@ -35,10 +33,10 @@ fn potatoes_near(game: Supper, spot: Spot) -> Int {
   })
 }
 
-fn expect_true_labels(game: Supper) {
+fn expect_true_marks(game: Supper) {
   screen = look(game)
   for spot in all_spots {
-    expect label(screen, spot) == match (game.reading_at(spot), potatoes_near(game, spot)) {
+    expect screen.mark(spot) == match (game.reading_at(spot), potatoes_near(game, spot)) {
       (none, _) => ""
       (some(reading), _) if game.places.has(:buried(spot)) => "{reading / 1000}°"
       (_, 0) => "·"
@@ -49,43 +47,39 @@ fn expect_true_labels(game: Supper) {
 
 test "a probed patch shows its potato's reading, or the lumps that are around it now" {
   var game = Supper.new(each(0..4))
-  expect_true_labels(game)
+  expect_true_marks(game)
   for spot in all_spots {
     probe(edit game, spot)
-    if spot.column == 8 { expect_true_labels(game) }
+    if spot.column == 8 { expect_true_marks(game) }
   }
 
-  dig_up(edit game, :ada)
-  juggle(edit game)
-  expect_true_labels(game)
+  serve(edit game, :ada)
+  expect_true_marks(game)
 }
 
 test "the remark says what the stick has found" {
   var game = Supper.new(1)
-  wait(edit game, 1000)
+  pass_ticks(edit game, 1000)
   spot = spot_of(game, :bo)
   probe(edit game, spot)
   (heart, ash) = (game.stick.heat / 1000, game.pit.heat_at(spot) / 1000)
   build = game.potato_of(:bo).build
-  expect look(game).text(20) == "Thunk! A {build} potato, {heart}° at its heart, in ash at {ash}°."
+  expect look(game).remark() == "Thunk! A {build} potato, {heart}° at its heart, in ash at {ash}°."
 
   (lumps, words) = each((0, "Just ash, here and"), (1, "Just ash, but you feel 1 lump in"))
   bare = all_spots.first_where(
     at => not game.places.has(:buried(at)) and potatoes_near(game, at) == lumps
   ) else panic("this fire has no such patch")
   probe(edit game, bare)
-  expect look(game).text(20).starts_with(words)
+  expect look(game).remark().starts_with(words)
   game.act(:dig)
-  expect look(game).text(20).starts_with("Only ash")
+  expect look(game).remark().starts_with("Only ash")
 }
 
-// With seed 7, Ada's huge potato lies here, just below the hot ash where the stick starts.
-const below_start = Spot { column: 4, row: 3 }
-
-// Heats the stick for a second, and then pushes it into the patch below.
+// Heats the stick in the hot ash at the start, and then pushes it into the patch below.
 fn probe_with_hot_stick(edit game: Supper) {
   game.act(:probe)
-  wait(edit game, 20)
+  pass_ticks(edit game, 20)
   game.act(:move(:down))
   game.act(:probe)
 }
@@ -93,35 +87,35 @@ fn probe_with_hot_stick(edit game: Supper) {
 test "a brief probe with a hot stick uncovers a cold potato, but gives no heat for its heart" {
   var game = Supper.new(7)
   probe_with_hot_stick(edit game)
-  wait(edit game, each(4, 0))
+  pass_ticks(edit game, each(4, 0))
   (stick, ash) = (game.stick.heat / 1000, game.pit.heat_at(below_start) / 1000)
   expect stick > 80 and look(game).text(0, 63, 17) == "Stick {stick}°"
-  expect look(game).text(20)
+  expect look(game).remark()
     == "Thunk! A huge potato, in ash at {ash}°. The stick is still settling."
 
   game.act(:move(:up))
-  expect label(look(game), below_start) == "?"
+  expect look(game).mark(below_start) == "?"
 }
 
 test "a longer probe reads the heart, and a brief one leaves that reading alone" {
   var game = Supper.new(7)
   probe_with_hot_stick(edit game)
-  wait(edit game, 4)
+  pass_ticks(edit game, 4)
   for action in [Action.move(:up), :move(:down), :probe] { game.act(action) }
-  wait(edit game, 40)
-  expect look(game).text(20).starts_with("Thunk! A huge potato, 15° at its heart, in ash at")
-  expect label(look(game), below_start) == "15°"
+  pass_ticks(edit game, 40)
+  expect look(game).remark().starts_with("Thunk! A huge potato, 15° at its heart, in ash at")
+  expect look(game).mark(below_start) == "15°"
 
   game.act(:move(:up))
   probe_with_hot_stick(edit game)
   for _ in 0..4 {
-    expect label(look(game), below_start) == "15°"
-    expect look(game).text(20).ends_with("still settling.")
+    expect look(game).mark(below_start) == "15°"
+    expect look(game).remark().ends_with("still settling.")
     game.tick()
   }
 
   game.act(:move(:up))
-  expect label(look(game), below_start) == "15°"
+  expect look(game).mark(below_start) == "15°"
 }
 
 // Keeps the mark that each friend's potato should have, by watching the stick and the hearts.
@@ -151,7 +145,7 @@ fn Marker.jab(edit self, spot: Spot) {
   @note()
 }
 
-fn Marker.wait(edit self, ticks: Int) {
+fn Marker.pass_ticks(edit self, ticks: Int) {
   for _ in 0..ticks {
     @game.tick()
     @note()
@@ -160,12 +154,12 @@ fn Marker.wait(edit self, ticks: Int) {
 
 fn Marker.expect_true_screen(self) {
   screen = look(@game)
-  expect Friend.all.map(friend => label(screen, spot_of(@game, friend))) == @marks
+  expect Friend.all.map(friend => screen.mark(spot_of(@game, friend))) == @marks
 
   friend = @probed_friend() else return
   (stick, ash) = (@game.stick.heat / 1000, @game.pit.heat_at(@game.stick.spot) / 1000)
   build = @game.potato_of(friend).build
-  expect screen.text(20)
+  expect screen.remark()
     == if is_near_heart(@game, friend) {
       "Thunk! A {build} potato, {stick}° at its heart, in ash at {ash}°."
     } else {
@@ -187,13 +181,13 @@ test "however the player probes, a heart's heat is shown just if it was read wit
     match poke {
       :potato(friend, ticks) => {
         marker.jab(spot_of(marker.game, friend))
-        marker.wait(ticks)
+        marker.pass_ticks(ticks)
       }
       :patch(spot, ticks) => {
         marker.jab(spot)
-        marker.wait(ticks)
+        marker.pass_ticks(ticks)
       }
-      :linger(ticks) => marker.wait(Int(ticks))
+      :linger(ticks) => marker.pass_ticks(Int(ticks))
       :pull_out => marker.game.act(:switch_rake)
     }
 
@@ -205,11 +199,11 @@ test "however the player probes, a heart's heat is shown just if it was read wit
 test "a reading counts from the very tick that the stick settles, from above or below" {
   var marker = Marker { game: Supper.new(7) }
   if each(true, false) { marker.jab(marker.game.stick.spot) }
-  marker.wait(600)
+  marker.pass_ticks(600)
   marker.jab(spot_of(marker.game, each(Friend.ada, :bo)))
   for _ in 0..20 {
     marker.expect_true_screen()
-    marker.wait(1)
+    marker.pass_ticks(1)
   }
 
   expect marker.marks.any(mark => mark.ends_with("°"))
@@ -219,31 +213,26 @@ test "the brackets are around the patch that the stick is in" {
   var game = Supper.new(1)
   spot = each(Spot { column: 0, row: 4 }, Spot { column: 7, row: 1 })
   go_to(edit game, spot)
-  expect look(game).text(3 + 3 * spot.row, 4 + 6 * spot.column, 6) == "┌─  ─┐"
-}
-
-// Counts the pixels of a patch that are redder than the hottest ash.
-fn bright_pixels(screen: Screen, spot: Spot) -> Int {
-  List
-    .filled_by(36, i => screen.pixel(4 + 6 * spot.column + i % 6, 6 + 6 * spot.row + i / 6))
-    .count(pixel => channels(pixel).0 > 0xb0)
+  expect look(game).patch_text(spot, 0) == "┌─  ─┐"
 }
 
 test "embers glow just in the patches that have them" {
   game = Supper.new(each(0..4))
   screen = look(game)
   for spot in all_spots {
-    expect (bright_pixels(screen, spot) > 0) == (game.pit.embers_at(spot) > 0)
+    // An ember is redder than the hottest ash.
+    has_glow = screen.patch_pixels(spot).any(pixel => channels(pixel).0 > 0xb0)
+    expect has_glow == (game.pit.embers_at(spot) > 0)
   }
 }
 
 test "much hotter ash is always redder" {
   var game = Supper.new(each(0..4))
-  wait(edit game, 600)
+  pass_ticks(edit game, 600)
   screen = look(game)
   bare = all_spots.filter(spot => game.pit.embers_at(spot) == 0 and spot != game.stick.spot)
   glows = bare.map(spot => {
-    (red, green, _) = channels(screen.pixel(6 + 6 * spot.column, 8 + 6 * spot.row))
+    (red, green, _) = channels(screen.patch_pixel(spot, 2, 2))
     (game.pit.heat_at(spot) / 1000, red - green)
   })
 
@@ -295,7 +284,7 @@ fn do_chore(edit game: Supper, chore: Chore) {
       game.act(:probe)
     }
     :probe_at(spot) => probe(edit game, spot)
-    :idle(ticks) => wait(edit game, Int(ticks))
+    :idle(ticks) => pass_ticks(edit game, Int(ticks))
   }
 }
 
@@ -334,7 +323,7 @@ test "with few colors or none, a full heap on a potato hides nothing, from first
   while not game.is_over {
     expect_true_shades(game)
     expect_true_glow(game, picky_7)
-    wait(edit game, 100)
+    pass_ticks(edit game, 100)
   }
 }
 
@@ -362,13 +351,12 @@ fn expect_true_glow(game: Supper, kind: Kind) {
     reds = pixels.filter(pixel => look_of(pixel) is :glow).map(pixel => channels(pixel).0)
     if heat >= 220_000 { burning.append(reds) } else { cooking.append(reds) }
 
-    letters = screen.patch(spot)
+    (letters, contrasts) = (screen.patch(spot), screen.patch_contrasts(spot))
     expect letters.filter(char => char is not ' ' | '▀')
       == in_true_color.patch(spot).filter(char => char is not ' ' | '▀')
     for i, char in letters {
-      contrast = screen.contrast(4 + 6 * spot.column + i % 6, 3 + 3 * spot.row + i / 6)
       is_stick = spot == game.stick.spot and i / 6 != 1
-      expect char is ' ' | '▀' or contrast >= if is_stick { 3.0 } else { 4.5 }
+      expect char is ' ' | '▀' or contrasts[i] >= if is_stick { 3.0 } else { 4.5 }
     }
   }
 
@@ -394,7 +382,7 @@ test "the fire's gauge runs down, and is empty only when the last ember is gone"
   var game = Supper.new(1), lit = List<Int>()
   while not game.is_over {
     lit.push(look(game).text(0).count("■"))
-    wait(edit game, 200)
+    pass_ticks(edit game, 200)
   }
 
   expect lit.reversed().is_sorted() and lit[0] > 12 and lit.last() == 1
@@ -403,14 +391,13 @@ test "the fire's gauge runs down, and is empty only when the last ember is gone"
 
 test "the list of friends says who has been served" {
   var game = Supper.new(1)
-  dig_up(edit game, :bo)
-  juggle(edit game)
+  serve(edit game, :bo)
   dig_up(edit game, :dev)
-  wait(edit game, 100)
+  pass_ticks(edit game, 100)
   screen = look(game)
   expect List.filled_by(5, at => screen.text(14 + at, 63, 17))
     == ["Ada   hungry", "Bo    served", "Cleo  hungry", "Dev   dropped", "Esme  hungry"]
-  expect screen.text(20) == "Ow! Dev's potato rolls away into the dirt."
+  expect screen.remark() == "Ow! Dev's potato rolls away into the dirt."
 }
 
 fn picky_look(game: Supper, palette: Palette = :true_color) -> Screen {
@@ -426,18 +413,18 @@ test "however brief, a probe names the owner and the order, and leaves an initia
   palette = each(Palette.all)
   var game = Supper.new(7)
   probe_with_hot_stick(edit game)
-  wait(edit game, each(4, 0))
+  pass_ticks(edit game, each(4, 0))
   ash = game.pit.heat_at(below_start) / 1000
   probing = picky_look(game, palette)
-  expect probing.text(20) == "Thunk! A huge potato, in ash at {ash}°. The stick is still settling."
-  expect probing.text(21) == "It's Ada's, ordered fluffy."
-  expect look(game, palette).text(21) == ""
+  expect probing.remark() == "Thunk! A huge potato, in ash at {ash}°. The stick is still settling."
+  expect probing.picky_remark() == "It's Ada's, ordered fluffy."
+  expect look(game, palette).picky_remark() == ""
 
   game.act(:move(:up))
   screen = picky_look(game, palette)
-  expect initials(screen, below_start) == ['A'] and label(screen, below_start) == "?"
+  expect initials(screen, below_start) == ['A'] and screen.mark(below_start) == "?"
   game.act(:move(:down))
-  expect picky_look(game, palette).text(21) == ""
+  expect picky_look(game, palette).picky_remark() == ""
 }
 
 test "just the probed potatoes that are still buried bear initials, at a picky supper alone" {
@@ -448,11 +435,10 @@ test "just the probed potatoes that are still buried bear initials, at a picky s
     expect all_spots.map(spot => initials(before, spot)) == expected
     probe(edit game, spot_of(game, friend))
     expected[game.stick.spot.index()].push("ABCDE".char_list()[at])
-    probe(edit game, Spot { column: 4, row: 2 })
+    probe(edit game, start)
   }
 
-  dig_up(edit game, :ada)
-  juggle(edit game)
+  serve(edit game, :ada)
   game.act(:move(:up))
   expected[below_start.index()].clear()
   (picky, ordinary) = (picky_look(game, palette), look(game, palette))
@@ -461,9 +447,7 @@ test "just the probed potatoes that are still buried bear initials, at a picky s
 }
 
 test "a probe that counts says how many layers are burnt right now" {
-  var game = Supper.new(7)
-  game.act(:move(:up))
-  game.act(:probe)
+  var game = probe_bos_for(0)
   for (seconds, burnt) in [
     (30, "0 burnt layers"),
     (43, "0 burnt layers"),
@@ -471,16 +455,16 @@ test "a probe that counts says how many layers are burnt right now" {
     (76, "1 burnt layer"),
     (78, "2 burnt layers"),
   ] {
-    wait(edit game, seconds * 20 - game.ticks)
-    expect picky_look(game).text(20).contains("° at its heart")
-    expect picky_look(game).text(21) == "It's Bo's, ordered charred. It has {burnt} right now."
+    pass_ticks(edit game, seconds * 20 - game.ticks)
+    expect picky_look(game).remark().contains("° at its heart")
+    expect picky_look(game).picky_remark()
+      == "It's Bo's, ordered charred. It has {burnt} right now."
   }
 }
 
 test "the picky list follows a plate as it turns hot, and as it cools again" {
   var game = probe_bos_until(58)
-  game.act(:dig)
-  juggle(edit game)
+  serve(edit game, :bo)
   served_at = game.ticks
   for (seconds, word) in [
     (0, "not hot"),
@@ -489,12 +473,12 @@ test "the picky list follows a plate as it turns hot, and as it cools again" {
     (19, "hot"),
     (20, "not hot"),
   ] {
-    wait(edit game, served_at + seconds * 20 - game.ticks)
+    pass_ticks(edit game, served_at + seconds * 20 - game.ticks)
     expect picky_look(game).friends() == "fluffy, {word}, crispy, fluffy, crispy"
     expect look(game).friends() == "hungry, served, hungry, hungry, hungry"
   }
 
   dig_up(edit game, :dev)
-  wait(edit game, 100)
+  pass_ticks(edit game, 100)
   expect picky_look(game).friends() == "fluffy, not hot, crispy, dropped, crispy"
 }

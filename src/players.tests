@@ -4,9 +4,14 @@ import ./heat { degree }
 import ./pit { Spot }
 import ./supper { Supper }
 
-pub fn wait(edit game: Supper, ticks: Int) {
+pub fn pass_ticks(edit game: Supper, ticks: Int) {
   for _ in 0..ticks { game.tick() }
 }
+
+// Where the stick starts. With seed 7, Bo's small potato lies above it, and Ada's huge one below.
+pub const start = Spot { column: 4, row: 2 }
+pub const above_start = Spot { column: 4, row: 1 }
+pub const below_start = Spot { column: 4, row: 3 }
 
 pub fn spot_of(game: Supper, friend: Friend) -> Spot {
   :buried(spot) = game.place_of(friend) else panic("it isn't buried")
@@ -26,7 +31,7 @@ pub fn step_toward(edit game: Supper, spot: Spot) {
 pub fn go_to(edit game: Supper, spot: Spot) {
   while game.stick.spot != spot and not game.is_over {
     step_toward(edit game, spot)
-    wait(edit game, 4)
+    pass_ticks(edit game, 4)
   }
 }
 
@@ -44,11 +49,27 @@ pub fn juggle(edit game: Supper) {
   }
 }
 
-// With seed 7, Bo's small potato lies just above the start.
-pub fn probe_bos_until(reading: Int) -> Supper {
+// Digs up this friend's potato, and takes it briskly to their plate.
+pub fn serve(edit game: Supper, friend: Friend) {
+  dig_up(edit game, friend)
+  juggle(edit game)
+}
+
+fn start_probing_bos() -> Supper {
   var game = Supper.new(7)
   game.act(:move(:up))
   game.act(:probe)
+  game
+}
+
+pub fn probe_bos_until(reading: Int) -> Supper {
+  var game = start_probing_bos()
   while game.stick.heat < reading * degree { game.tick() }
+  game
+}
+
+pub fn probe_bos_for(seconds: Int) -> Supper {
+  var game = start_probing_bos()
+  pass_ticks(edit game, seconds * 20)
   game
 }

@@ -70,7 +70,7 @@ fn to_rgb(color: Color) -> Rgb {
 pub fn channels(color: Rgb) -> (Int, Int, Int) { (color >> 16, (color >> 8) & 255, color & 255) }
 
 // How well a letter stands out from its background, from 1 to 21, as WCAG measures it.
-pub fn Screen.contrast(self, column: Int, row: Int) -> F64 {
+fn Screen.contrast(self, column: Int, row: Int) -> F64 {
   style = @rows[row][column].style
   (ink, paper) = (luminance(to_rgb(style.color)) + 0.05, luminance(to_rgb(style.background)) + 0.05)
   if ink > paper { ink / paper } else { paper / ink }
@@ -83,14 +83,42 @@ fn luminance(color: Rgb) -> F64 {
   )
 }
 
-// The three rows of six cells that show a patch of the pit.
+// The column and row of a patch's first cell. It has three rows of six.
+fn corner_of(spot: Spot) -> (Int, Int) { (4 + 6 * spot.column, 3 + 3 * spot.row) }
+
+fn cells_of(spot: Spot) -> List<(Int, Int)> {
+  (left, top) = corner_of(spot)
+  List.filled_by(18, i => (left + i % 6, top + i / 6))
+}
+
 pub fn Screen.patch(self, spot: Spot) -> List<Char> {
-  List.filled_by(18, i => @char(4 + 6 * spot.column + i % 6, 3 + 3 * spot.row + i / 6))
+  cells_of(spot).map(((column, row)) => @char(column, row))
+}
+
+pub fn Screen.patch_contrasts(self, spot: Spot) -> List<F64> {
+  cells_of(spot).map(((column, row)) => @contrast(column, row))
+}
+
+pub fn Screen.patch_text(self, spot: Spot, row: Int) -> Text {
+  (left, top) = corner_of(spot)
+  @text(top + row, left, 6)
+}
+
+// What a probe has left in the middle of a patch.
+pub fn Screen.mark(self, spot: Spot) -> Text { @patch_text(spot, 1) }
+
+pub fn Screen.patch_pixel(self, spot: Spot, x: Int, y: Int) -> Rgb {
+  (left, top) = corner_of(spot)
+  @pixel(left + x, 2 * top + y)
 }
 
 pub fn Screen.patch_pixels(self, spot: Spot) -> List<Rgb> {
-  List.filled_by(36, i => @pixel(4 + 6 * spot.column + i % 6, 6 + 6 * spot.row + i / 6))
+  List.filled_by(36, i => @patch_pixel(spot, i % 6, i / 6))
 }
+
+// The two lines below the pit.
+pub fn Screen.remark(self) -> Text { @text(20) }
+pub fn Screen.picky_remark(self) -> Text { @text(21) }
 
 // What a pixel of the pit looks like in 256 colors. Embers are yellow, and a potato is tan.
 pub type Look = gray | glow | ember | potato | muddy
@@ -132,4 +160,35 @@ pub fn Gauge.is_full(self) -> Bool { @lit == @right - @left }
 // Finds a held potato by its pixels, just above the hands, and returns the gauge below it.
 pub fn Screen.gauge_under_potato(self) -> Gauge? {
   @gauges().first_where(gauge => @pixel((gauge.left + gauge.right) / 2, 27) != night)
+}
+
+// What's written at a seat of the last screen. `layers` goes from the skin to the heart, and only a
+// picky friend has an order and points.
+pub data Seat {
+  name: Text,
+  caption: Text,
+  layers: List<Text>,
+  order: Text,
+  comment: Text,
+  points: Text,
+}
+
+pub fn left_of_seat(seat: Int) -> Int { 16 * seat }
+
+pub fn Screen.seats(self) -> List<Seat> {
+  List.filled_by(5, seat => {
+    left = left_of_seat(seat)
+    Seat {
+      name: @text(1, left, 16),
+      caption: @text(2, left, 16),
+      layers: List.filled_by(5, depth => @text(13 + depth, left + 9, 7)),
+      order: @text(18, left, 16),
+      comment: @text(19, left, 16),
+      points: @text(20, left, 16),
+    }
+  })
+}
+
+pub fn Screen.seat_of(self, name: Str) -> Seat {
+  @seats().first_where(seat => seat.name == name) else panic("everyone has a seat")
 }

@@ -82,7 +82,7 @@ pub fn Record.screen_at(self, time: Duration) -> Screen { @sight_at(time).screen
 
 // The heat that the remark gives for a potato's heart.
 pub fn Record.heart_at(self, time: Duration) -> Int {
-  remark = @screen_at(time).text(20)
+  remark = @screen_at(time).remark()
   (before, some(_)) = remark.cut_text("° at its heart") else panic("the remark gives no heat")
   before.words().last()?.to_int() else panic("the heat isn't a number")
 }

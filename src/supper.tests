@@ -1,6 +1,6 @@
 import ./heat { degrees }
 import ./orders { Kind, Orders }
-import ./players { dig_up, go_to, juggle, spot_of, wait }
+import ./players { dig_up, go_to, juggle, pass_ticks, serve, spot_of }
 import ./picture { Palette }
 import ./pit_scene
 import ./screens { Screen }
@@ -18,16 +18,16 @@ test "everyone's potato starts raw, in a spot of its own" (seed: Int) {
 test "the stick reads the heart of a potato, and the reading stays behind" {
   var game = Supper.new(1)
   spot = spot_of(game, :ada)
-  wait(edit game, 1000)
+  pass_ticks(edit game, 1000)
   go_to(edit game, spot)
   expect game.reading_at(spot) is none
   game.act(:probe)
-  wait(edit game, 20)
+  pass_ticks(edit game, 20)
   reading = game.stick.heat
   expect (degrees(reading) - degrees(game.potato_of(:ada).layers[heart].heat)).abs() <= 1
 
   go_to(edit game, empty_spot(game))
-  wait(edit game, 40)
+  pass_ticks(edit game, 40)
   expect game.reading_at(spot) == reading and degrees(game.stick.heat) == 15
 }
 
@@ -35,7 +35,7 @@ test "where there's no potato, the stick reads the ash" {
   var game = Supper.new(1)
   go_to(edit game, empty_spot(game))
   game.act(:probe)
-  wait(edit game, 20)
+  pass_ticks(edit game, 20)
   expect (degrees(game.stick.heat) - degrees(game.pit.heat_at(game.stick.spot))).abs() <= 1
 }
 
@@ -82,8 +82,8 @@ test "nothing on the screen depends on where the unprobed potatoes are" (seed: u
   for action in [Action.switch_rake] + moves.map(direction => Action.move(direction)) {
     game.act(action)
     twin.act(action)
-    wait(edit game, 20)
-    wait(edit twin, 20)
+    pass_ticks(edit game, 20)
+    pass_ticks(edit twin, 20)
   }
 
   expect pit_screens(game) == pit_screens(twin)
@@ -95,8 +95,8 @@ test "a probe tells nothing of potatoes beyond the patches around it" (seed: u8,
   var twin = reburied(game, other => other != spot and not other.touches(spot))
   game.act(:probe)
   twin.act(:probe)
-  wait(edit game, 20)
-  wait(edit twin, 20)
+  pass_ticks(edit game, 20)
+  pass_ticks(edit twin, 20)
   expect pit_screens(game) == pit_screens(twin)
 }
 
@@ -126,9 +126,8 @@ test "digging in the wrong place only lets heat out" {
 test "a potato that's juggled reaches its owner's plate" {
   var game = Supper.new(1)
   friend = each(Friend.all)
-  wait(edit game, 1000)
-  dig_up(edit game, friend)
-  juggle(edit game)
+  pass_ticks(edit game, 1000)
+  serve(edit game, friend)
   expect game.place_of(friend) == :on_plate and game.news == :served(friend)
 }
 
@@ -145,7 +144,7 @@ test "a potato that's only held ends in the dirt, and the stick waits till then"
   stick = game.stick
   game.act(each(Action.move(:left), :move(:right), :probe, :switch_rake, :dig))
   expect game.stick == stick and game.place_of(:bo) == :in_hand
-  wait(edit game, 100)
+  pass_ticks(edit game, 100)
   expect game.place_of(:bo) == :in_dirt and game.news == :fumbled(:bo)
 }
 
@@ -153,8 +152,7 @@ test "supper ends when the last potato is out of the player's hands" {
   var game = Supper.new(1)
   for friend in Friend.all {
     expect not game.is_over
-    dig_up(edit game, friend)
-    juggle(edit game)
+    serve(edit game, friend)
   }
 
   expect game.is_over
@@ -196,14 +194,14 @@ test "however and whenever supper ends, a lifted potato cuts as if it had long c
 
   var game = Supper.new(Int(seed)), cooled = List<Potato>()
   for at, turn in turns[..lifts] {
-    wait(edit game, turn.delay * ticks_per_second)
+    pass_ticks(edit game, turn.delay * ticks_per_second)
     dig_up(edit game, Friend.all[at])
     cooled.push(left_to_cool(game.potatoes[at]))
     if not turn.is_dropped { juggle(edit game) }
     while game.hands.walk is not none { game.tick() }
   }
 
-  wait(edit game, last_delay * ticks_per_second)
+  pass_ticks(edit game, last_delay * ticks_per_second)
   match finish {
     :last_potato => {}
     :call_after(_, _) => game.act(:call_supper)
@@ -229,10 +227,7 @@ test "nothing changes once supper has been called" (action: Action) {
 
 test "however supper ends, a plate that was hot then counts as hot, though resting cools it" {
   var game = Supper.new(7)
-  for friend in [Friend.ada, :cleo, :dev] {
-    dig_up(edit game, friend)
-    juggle(edit game)
-  }
+  for friend in [Friend.ada, :cleo, :dev] { serve(edit game, friend) }
 
   finish = each(Finish.last_potato, :call_after(4, 0), :fire_dies_after(4, 0))
   while game.potato_of(:bo).layers[heart].heat < 90 * degree { game.tick() }
@@ -245,7 +240,7 @@ test "however supper ends, a plate that was hot then counts as hot, though resti
     :fire_dies_after(_, _) => game.pit = Pit.cold()
   }
 
-  wait(edit game, 100)
+  pass_ticks(edit game, 100)
   expect game.is_over and game.potato_of(:bo).layers[heart].heat < 80 * degree
   expect Friend.all.filter(friend => game.has_hot_plate(friend)) == [:bo]
 }

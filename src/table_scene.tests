@@ -2,8 +2,8 @@ import ./comments { verdict }
 import ./heat { degree }
 import ./orders { Orders }
 import ./picture { Palette }
-import ./players { dig_up, juggle, probe_bos_until, wait }
-import ./screens { Screen, channels }
+import ./players { dig_up, juggle, pass_ticks, probe_bos_for, probe_bos_until, serve }
+import ./screens { Screen, Seat, channels, left_of_seat }
 
 // What a person would take a color for: dark is burnt, green is raw, and white to gold is fluffy.
 fn looks_like(color: Rgb) -> Doneness {
@@ -18,7 +18,7 @@ fn without_repeats(take kinds: List<Doneness>) -> List<Doneness> {
 
 // Whether the cut face at this seat goes through the potato's layers, from each side to its middle.
 fn shows_rings(screen: Screen, seat: Int, cut: Potato) -> Bool {
-  left = 16 * seat
+  left = left_of_seat(seat)
   paths = [
     List.filled_by(6, step => (left + 2 + step, 14)),
     List.filled_by(6, step => (left + 13 - step, 15)),
@@ -91,7 +91,7 @@ test "without colors, a cut shows its own layers and no other flesh" (cut: Potat
   expect shades.has('▒') == (cut.count(:raw) > 0)
   expect (shades.has('█') or shades.has('▓')) == (cut.count(:fluffy) > 0)
 
-  across = List.filled_by(6, step => match screen.char(16 * seat + 2 + step, 7) {
+  across = List.filled_by(6, step => match screen.char(left_of_seat(seat) + 2 + step, 7) {
     '▒' => Doneness.raw
     '█' | '▓' => :fluffy
     ' ' => :burnt
@@ -101,11 +101,6 @@ test "without colors, a cut shows its own layers and no other flesh" (cut: Potat
   expect without_repeats(across) == without_repeats(cut.layers.map(layer => layer.doneness()))
 }
 
-// The words under the potato at this seat, from its skin to its heart.
-fn words_at(screen: Screen, seat: Int) -> List<Text> {
-  List.filled_by(5, depth => screen.text(13 + depth, 16 * seat + 9, 7))
-}
-
 type Fate = serve | drop | leave
 type Seconds = Int where 0 <= it <= 40
 
@@ -113,7 +108,7 @@ type Seconds = Int where 0 <= it <= 40
 fn play(seed: Int, turns: [(Seconds, Fate); 5]) -> Supper {
   var game = Supper.new(seed)
   for at, (seconds, fate) in turns {
-    wait(edit game, seconds * 20)
+    pass_ticks(edit game, seconds * 20)
     if fate is not :leave { dig_up(edit game, Friend.all[at]) }
     if fate is :serve { juggle(edit game) }
     while game.hands.walk is not none { game.tick() }
@@ -123,30 +118,33 @@ fn play(seed: Int, turns: [(Seconds, Fate); 5]) -> Supper {
   game
 }
 
+fn last_screen(game: Supper, kind: Kind, palette: Palette = :true_color) -> Screen {
+  Screen.showing(palette, (edit picture) => draw(edit picture, game, ticks_to_cut_all, kind))
+}
+
 // Checks the whole of the last screen against the supper, and returns the score that it shows.
 fn check_last_screen(game: Supper) -> Int {
-  screen = Screen.showing(:true_color, (edit picture) => draw(edit picture, game, ticks_to_cut_all))
-  names = List.filled_by(5, seat => screen.text(1, 16 * seat, 16))
-  captions = List.filled_by(5, seat => screen.text(2, 16 * seat, 16))
-  expect names.sorted() == ["Ada", "Bo", "Cleo", "Dev", "Esme"]
+  screen = last_screen(game, :ordinary)
+  seats = screen.seats()
+  expect seats.map(seat => seat.name).sorted() == ["Ada", "Bo", "Cleo", "Dev", "Esme"]
 
   var score = 0
-  for friend in Friend.all {
-    seat = names.find(friend.title) else panic("everyone has a seat")
+  for at, seat in seats {
+    friend = Friend.all.first_where(it => it.title == seat.name) else panic("it's a stranger")
     cut = game.potato_of(friend)
-    expect captions[seat] == match game.place_of(friend) {
+    expect seat.caption == match game.place_of(friend) {
       :on_plate => "on a plate"
       :in_dirt => "in the dirt"
       :buried(_) | :in_hand => "in the ash"
     }
 
-    expect shows_rings(screen, seat, cut)
-    expect words_at(screen, seat) == cut.layers.map(layer => "{layer.doneness()}")
-    if captions[seat] == "on a plate" { score += words_at(screen, seat).count(w => w == "fluffy") }
+    expect shows_rings(screen, at, cut)
+    expect seat.layers == cut.layers.map(layer => "{layer.doneness()}")
+    if seat.caption == "on a plate" { score += seat.layers.count(word => word == "fluffy") }
   }
 
   [served, dropped, left] = ["on a plate", "in the dirt", "in the ash"].map(
-    caption => captions.count(shown => shown == caption)
+    caption => seats.count(seat => seat.caption == caption)
   ) else panic("there are three")
   expect screen.text(21)
     == "{served} served, {dropped} dropped, {left} left in the ashes. "
@@ -168,11 +166,8 @@ test "the last screen is true of any supper" (seed: u8, turns: [(Seconds, Fate);
 // Calls supper, and returns the score and all that's written at Bo's seat.
 fn call_and_cut_bos(edit game: Supper) -> (Int, Text) {
   game.act(:call_supper)
-  screen = Screen.showing(:true_color, (edit picture) => draw(edit picture, game, ticks_to_cut_all))
-  names = List.filled_by(5, seat => screen.text(1, 16 * seat, 16))
-  seat = names.find("Bo") else panic("everyone has a seat")
-  (caption, said) = (screen.text(2, 16 * seat, 16), screen.text(19, 16 * seat, 16))
-  (check_last_screen(game), "{caption}: {words_at(screen, seat).join(" ")} {said}")
+  seat = last_screen(game, :ordinary).seat_of("Bo")
+  (check_last_screen(game), "{seat.caption}: {seat.layers.join(" ")} {seat.comment}")
 }
 
 test "a served potato rests before it's cut, however soon supper is called" {
@@ -181,10 +176,7 @@ test "a served potato rests before it's cut, however soon supper is called" {
     (30, 2, `on a plate: fluffy fluffy raw raw raw "Is it a rock?"`),
   )
 
-  var game = probe_bos_until(reading)
-  game.act(:dig)
-  juggle(edit game)
-  wait(edit game, each(0, 60) * 20)
+  var game = after_serving_bo(probe_bos_until(reading), each(0, 60))
   expect call_and_cut_bos(edit game) == (score, cut)
 }
 
@@ -203,23 +195,10 @@ test "a potato that's still buried is cut as it was" {
     == (0, `in the ash: fluffy fluffy fluffy raw raw "There it is."`)
 }
 
-fn picky_screen(game: Supper, seed: Int, palette: Palette) -> Screen {
-  Screen.showing(palette, (edit picture) => {
-    draw(edit picture, game, ticks_to_cut_all, :picky(Orders.new(seed)))
-  })
-}
-
-// Digs up the potato under the stick, takes it to its plate, and then waits.
-fn served(take game: Supper, seconds_after: Int = 0) -> Supper {
-  game.act(:dig)
-  juggle(edit game)
-  wait(edit game, seconds_after * 20)
-  game
-}
-
-fn probe_bos_for(seconds: Int) -> Supper {
-  var game = probe_bos_until(0)
-  wait(edit game, seconds * 20)
+// Takes Bo's potato to his plate, and then lets time pass.
+fn after_serving_bo(take game: Supper, seconds: Int = 0) -> Supper {
+  serve(edit game, :bo)
+  pass_ticks(edit game, seconds * 20)
   game
 }
 
@@ -227,9 +206,8 @@ fn probe_bos_for(seconds: Int) -> Supper {
 fn bos_judgment(take game: Supper) -> Text {
   game.act(:call_supper)
   check_picky_screen(game, 7)
-  screen = picky_screen(game, 7, :true_color)
-  seat = List.filled_by(5, at => screen.text(1, 16 * at, 16)).find("Bo") else panic("he has a seat")
-  (words_at(screen, seat) + [19, 20].map(row => screen.text(row, 16 * seat, 16))).join(" ")
+  seat = last_screen(game, :picky(Orders.new(7))).seat_of("Bo")
+  "{seat.layers.join(" ")} {seat.comment} {seat.points}"
 }
 
 table layers_for(order: Str) -> Str {
@@ -239,15 +217,13 @@ table layers_for(order: Str) -> Str {
 }
 
 // Works out a seat's points and comment from nothing but its other words.
-fn judge_by_words(screen: Screen, seat: Int) -> (Int, Text) {
-  caption = screen.text(2, 16 * seat, 16)
-  if caption == "in the dirt" { return (0, "Gritty.") }
-  if caption == "in the ash" { return (0, "There it is.") }
+fn judge_by_words(seat: Seat) -> (Int, Text) {
+  if seat.caption == "in the dirt" { return (0, "Gritty.") }
+  if seat.caption == "in the ash" { return (0, "There it is.") }
 
-  (got, order) = (words_at(screen, seat), screen.text(18, 16 * seat + 9, 7))
-  wanted = layers_for(order).words().list()
+  (got, wanted) = (seat.layers, layers_for(seat.order.trim_prefix("order  ")).words().list())
   wrong = [0, 1, 2, 3, 4].filter(depth => got[depth] != wanted[depth]).map(depth => got[depth])
-  is_hot = screen.text(20, 16 * seat, 16).starts_with("hot")
+  is_hot = seat.points.starts_with("hot")
   if wrong.is_empty() {
     return if is_hot { (10, "Heavenly!") } else { (8, "Bit cold.") }
   }
@@ -259,26 +235,27 @@ fn judge_by_words(screen: Screen, seat: Int) -> (Int, Text) {
 
 // Checks the whole of a picky supper's last screen, whose words are the same without colors.
 fn check_picky_screen(game: Supper, seed: Int) {
-  (screen, shaded) = (picky_screen(game, seed, :true_color), picky_screen(game, seed, :shades))
-  ordinary =
-    Screen.showing(:true_color, (edit picture) => draw(edit picture, game, ticks_to_cut_all))
+  picky = Kind.picky(Orders.new(seed))
+  (screen, shaded) = (last_screen(game, picky), last_screen(game, picky, :shades))
+  ordinary = last_screen(game, :ordinary)
   for row in 0..24 { expect screen.text(row) == shaded.text(row) }
   for row in 0..18 { expect screen.text(row) == ordinary.text(row) }
 
+  seats = screen.seats()
   var score = 0
-  for seat, friend in Tally.of(game).everyone() {
-    expect screen.text(1, 16 * seat, 16) == friend.title
-    expect shows_rings(screen, seat, game.potato_of(friend))
-    expect screen.text(18, 16 * seat, 16) == "order  {Orders.new(seed).order_of(friend)}"
+  for at, friend in Tally.of(game).everyone() {
+    seat = seats[at]
+    expect seat.name == friend.title and shows_rings(screen, at, game.potato_of(friend))
+    expect seat.order == "order  {Orders.new(seed).order_of(friend)}"
 
-    (points, said) = judge_by_words(screen, seat)
+    (points, said) = judge_by_words(seat)
     heat = match game.place_of(friend) {
       :on_plate => if game.has_hot_plate(friend) { "hot, " } else { "not hot, " }
       else => ""
     }
 
-    expect screen.text(19, 16 * seat, 16) == "\"{said}\""
-    expect screen.text(20, 16 * seat, 16) == "{heat}{points.with_noun("pt", "pts")}"
+    expect seat.comment == "\"{said}\""
+    expect seat.points == "{heat}{points.with_noun("pt", "pts")}"
     score += points
   }
 
@@ -299,14 +276,14 @@ test "a potato that's as ordered earns 10 while it's hot, and then 8" {
     (90, `"Bit cold." not hot, 8 pts`),
   )
 
-  expect bos_judgment(served(probe_bos_for(77), seconds))
+  expect bos_judgment(after_serving_bo(probe_bos_for(77), seconds))
     == "burnt burnt fluffy fluffy fluffy {judged}"
 }
 
 test "a picky score is out of 50, and gets the verdict of its half" {
-  var game = served(probe_bos_for(77))
+  var game = after_serving_bo(probe_bos_for(77))
   game.act(:call_supper)
-  screen = picky_screen(game, 7, :true_color)
+  screen = last_screen(game, :picky(Orders.new(7)))
   expect screen.text(21) == "1 served, 0 dropped, 4 left in the ashes. Points: 10 of 50."
   expect screen.text(22) == "Everyone says they weren't that hungry anyway."
 }
@@ -315,7 +292,7 @@ test "a potato that's as ordered earns nothing in the ash or the dirt" {
   var game = probe_bos_for(78)
   expect bos_judgment(game) == `burnt burnt fluffy fluffy fluffy "There it is." 0 pts`
   game.act(:dig)
-  wait(edit game, 100)
+  pass_ticks(edit game, 100)
   expect bos_judgment(game) == `burnt burnt fluffy fluffy fluffy "Gritty." 0 pts`
 }
 
@@ -327,13 +304,13 @@ test "a fluffy potato is too pale for one who ordered it charred, and scores its
     (58, 30, "not hot, 3 pts"),
   )
 
-  expect bos_judgment(served(probe_bos_until(reading), seconds))
+  expect bos_judgment(after_serving_bo(probe_bos_until(reading), seconds))
     == `fluffy fluffy fluffy fluffy fluffy "Too pale!" ` + earned
 }
 
 test "a picky friend finds an early potato crunchy, and a late one too burnt" {
-  expect bos_judgment(served(probe_bos_until(30)))
+  expect bos_judgment(after_serving_bo(probe_bos_until(30)))
     == `fluffy fluffy raw raw raw "Crunchy..." not hot, 0 pts`
-  expect bos_judgment(served(probe_bos_for(105)))
+  expect bos_judgment(after_serving_bo(probe_bos_for(105)))
     == `burnt burnt burnt burnt burnt "Too burnt!" hot, 4 pts`
 }

@@ -1,14 +1,13 @@
-import ./players { dig_up, juggle, wait }
+import ./players { dig_up, juggle, pass_ticks, serve }
 import ./score { Score }
 import ./supper { Action }
 
 test "the count says where each potato ended, and only plates score" {
   var game = Supper.new(1)
-  wait(edit game, 2000)
-  dig_up(edit game, :dev)
-  juggle(edit game)
+  pass_ticks(edit game, 2000)
+  serve(edit game, :dev)
   dig_up(edit game, :bo)
-  wait(edit game, 100)
+  pass_ticks(edit game, 100)
   game.act(:call_supper)
   tally = Tally.of(game)
   expect tally == Tally { on_plates: [:dev], in_dirt: [:bo], in_ashes: [:ada, :cleo, :esme] }
@@ -24,7 +23,7 @@ test "any play ends with five potatoes, none of which has uncooked" (seed: u8, s
     before = copy game
     match step {
       :act(action) => game.act(action)
-      :pause(ticks) => wait(edit game, Int(ticks))
+      :pause(ticks) => pass_ticks(edit game, Int(ticks))
       :fetch(friend) => if game.hands.walk is none and game.place_of(friend) is :buried(_) {
         dig_up(edit game, friend)
       }

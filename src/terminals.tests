@@ -58,7 +58,7 @@ pub data Sight { at: Duration, sent_at: Duration, screen: Frozen<Screen> }
 pub fn Sight.lit(self) -> Int { @screen.gauges().map(gauge => gauge.lit).max() else 0 }
 
 pub fn Sight.is_warning(self) -> Bool { @lit() == 20 and @screen.text(20).contains("OW! TOSS!") }
-pub fn Sight.is_drop(self) -> Bool { @screen.text(20).ends_with("rolls away into the dirt.") }
+pub fn Sight.is_drop(self) -> Bool { @screen.remark().ends_with("rolls away into the dirt.") }
 
 // Keys or an answer, and when they reach the game.
 data Input { at: Duration, bytes: List<u8>, is_answer: Bool }

@@ -3,7 +3,8 @@ import extra/tui { Frame }
 import ./friends { Friend }
 import ./heat { degrees }
 import ./picture { Palette }
-import ./players { dig_up, go_to, juggle, spot_of, wait }
+import ./pit { all_spots }
+import ./players { above_start, below_start, dig_up, go_to, pass_ticks, serve, spot_of, start }
 import ./screens { Screen }
 import ./supper { Supper, tick_length }
 
@@ -69,7 +70,7 @@ test "a probe leaves its mark even if the next arrow comes before a tick" {
   _ = player.wait(5)
 
   // Three potatoes lie around the middle patch of this fire.
-  expect Screen.of(player.frame()).text(10, 28, 6) == "3"
+  expect player.screen().mark(start) == "3"
 }
 
 test "a potato that's probed between two ticks with a hot stick is marked ?" {
@@ -78,7 +79,7 @@ test "a potato that's probed between two ticks with a hot stick is marked ?" {
   _ = player.press(" ")
   _ = player.wait(20)
   _ = player.press("\x1b[B \x1b[A")
-  expect player.app.game.ticks == 20 and Screen.of(player.frame()).text(13, 28, 6) == "?"
+  expect player.app.game.ticks == 20 and player.screen().mark(below_start) == "?"
 }
 
 test "the help explains ?, and that a lifted potato goes on cooking" {
@@ -220,11 +221,10 @@ test "tossing with Space gets a potato to its plate" {
 
 test "the last screen cuts open every potato once, and counts them" {
   var player = Player.new()
-  wait(edit player.app.game, 1500)
-  dig_up(edit player.app.game, :cleo)
-  juggle(edit player.app.game)
+  pass_ticks(edit player.app.game, 1500)
+  serve(edit player.app.game, :cleo)
   dig_up(edit player.app.game, :esme)
-  wait(edit player.app.game, 100)
+  pass_ticks(edit player.app.game, 100)
   expect not player.press("c").contains("heart")
 
   screen = player.wait(60)
@@ -435,7 +435,7 @@ test "a probe goes on reading through each w" {
   _ = player.press("\x1b[A ")
   for heat in [15, 23, 37, 55, 73, 90] {
     expect player.press("w").contains("{heat}° at its heart")
-    expect player.screen().text(7, 28, 6) == "{heat}°"
+    expect player.screen().mark(above_start) == "{heat}°"
   }
 }
 
@@ -446,21 +446,15 @@ test "presses of w that arrive together all count" {
 
 test "w leaves a lowered rake down, and neither rakes nor probes" {
   var player = Player.at_seed_7()
-  start = player.app.game.stick.spot
   expect player.press("\x1b[A w\x1b[Brwwwww").contains("The rake is down")
   expect player.app.game.stick.spot == start
 
   var untouched = Supper.new(7)
-  wait(edit untouched, 600)
+  pass_ticks(edit untouched, 600)
   expect player.app.game.pit == untouched.pit
   screen = player.screen()
-  expect [4, 7, 10, 13, 16].map(row => screen.text(row, 4, 54)) == ["", "15°", "", "", ""]
-}
-
-// The words for the layers of the potato at this seat of the last screen, from skin to heart.
-fn Player.layers_at(edit self, seat: Int) -> Text {
-  screen = @screen()
-  List.filled_by(5, depth => screen.text(13 + depth, 16 * seat + 9, 7)).join(" ")
+  expect all_spots.filter(spot => screen.mark(spot) != "") == [above_start]
+  expect screen.mark(above_start) == "15°"
 }
 
 test "a wait ends with the fire, and w doesn't hurry the cutting" {
@@ -476,7 +470,7 @@ test "a wait ends with the fire, and w doesn't hurry the cutting" {
   while not left_alone.has_counted() { left_alone.tick() }
   _ = player.press("www")
   expect player.app == left_alone
-  expect List.filled_by(5, seat => player.layers_at(seat)) == [
+  expect player.screen().seats().map(seat => seat.layers.join(" ")) == [
     "fluffy fluffy fluffy raw raw",
     "burnt burnt burnt burnt burnt",
     "fluffy raw raw raw raw",
@@ -516,7 +510,7 @@ test "w passes all five seconds on a walk that needs no more tosses" {
   }
 
   var by_clock = copy player.app.game
-  wait(edit by_clock, 100)
+  pass_ticks(edit by_clock, 100)
   expect player.press("w").contains("On the plate! Ada") and player.app.game == by_clock
 }
 
@@ -532,12 +526,6 @@ test "w never shortens the warning before a drop" {
   expect watcher.player.app.game.place_of(:esme) == :in_dirt and watcher.warnings == 9
 }
 
-// Digs up the potato under the stick, and takes it briskly to its plate.
-fn Player.serve(edit self) {
-  _ = @press("\r")
-  juggle(edit @app.game)
-}
-
 // Calls supper, and returns the screen after the count.
 fn Player.call_supper(edit self) -> Text {
   _ = @press("c")
@@ -547,9 +535,9 @@ fn Player.call_supper(edit self) -> Text {
 test "six presses of w cook Bo's potato right through" {
   var player = Player.at_seed_7()
   _ = player.press("\x1b[A wwwwww")
-  player.serve()
+  serve(edit player.app.game, :bo)
   expect player.call_supper().contains(": 5 of 25.")
-  expect player.layers_at(0) == "fluffy fluffy fluffy fluffy fluffy"
+  expect player.screen().seat_of("Bo").layers.join(" ") == "fluffy fluffy fluffy fluffy fluffy"
 }
 
 test "more presses of w burn Bo's potato, from the skin inward" {
@@ -560,10 +548,10 @@ test "more presses of w burn Bo's potato, from the skin inward" {
 
   var player = Player.at_seed_7()
   _ = player.press("\x1b[A" + "w".repeat(presses))
-  player.serve()
+  serve(edit player.app.game, :bo)
   screen = player.call_supper()
   expect screen.contains(": {score} of 25.") and screen.contains("\"{said}\"")
-  expect player.layers_at(0) == layers
+  expect player.screen().seat_of("Bo").layers.join(" ") == layers
 }
 
 test "time waits for a toss only once in a sitting" {
@@ -589,7 +577,7 @@ test "w chars a potato to order, and cools it on its plate" {
   expect player.press("w".repeat(8)).contains("It has 0 burnt layers")
   expect player.press("w").contains("It has 1 burnt layer")
   expect player.press("w".repeat(7)).contains("It has 2 burnt layers")
-  player.serve()
+  serve(edit player.app.game, :bo)
 
   (presses, heat, points, said) =
     each((0, "hot", 10, "Heavenly!"), (11, "hot", 10, "Heavenly!"), (12, "not hot", 8, "Bit cold."))
@@ -597,13 +585,13 @@ test "w chars a potato to order, and cools it on its plate" {
   expect player.screen().friends() == "fluffy, {heat}, crispy, fluffy, crispy"
   screen = player.call_supper()
   expect screen.contains("Points: {points} of 50.") and screen.contains(said)
-  expect player.layers_at(0) == "burnt burnt fluffy fluffy fluffy"
+  expect player.screen().seat_of("Bo").layers.join(" ") == "burnt burnt fluffy fluffy fluffy"
 }
 
 test "w cools the palms" {
   var player = Player.at_seed_7()
   _ = player.press("\x1b[A wwwwww")
-  player.serve()
+  serve(edit player.app.game, :bo)
   expect player.app.game.hands.gauge(:left) + player.app.game.hands.gauge(:right) > 0
   expect player.press("ww\x1b[B\x1b[B\r").contains("Ada's potato")
   expect player.screen().gauges().map(gauge => gauge.lit) == [0, 0]

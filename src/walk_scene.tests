@@ -1,5 +1,5 @@
 import ./picture { Palette }
-import ./players { dig_up, wait }
+import ./players { dig_up, pass_ticks }
 import ./screens { Screen, channels }
 
 fn look(game: Supper, palette: Palette = :true_color) -> Screen {
@@ -11,9 +11,9 @@ fn look(game: Supper, palette: Palette = :true_color) -> Screen {
 fn carrying(friend: Friend, right_ticks: Int, left_ticks: Int) -> Supper {
   var game = Supper.new(1)
   dig_up(edit game, friend)
-  wait(edit game, right_ticks)
+  pass_ticks(edit game, right_ticks)
   if left_ticks > 0 { game.act(:toss) }
-  wait(edit game, left_ticks)
+  pass_ticks(edit game, left_ticks)
   game
 }
 
@@ -108,7 +108,7 @@ fn expect_true_advice(holds: [Steps]) {
     game.act(:toss)
     is_due = at >= 2 and holds[at - 2..at + 1].all(held => held < 5)
     expect shows_advice(game) == is_due
-    wait(edit game, flight_ticks)
+    pass_ticks(edit game, flight_ticks)
   }
 }
 
@@ -126,11 +126,11 @@ test "hasty tosses aren't carried over to the next walk" {
   var game = carrying(:esme, 0, 0)
   for _ in 0..3 {
     game.act(:toss)
-    wait(edit game, flight_ticks)
+    pass_ticks(edit game, flight_ticks)
   }
 
   expect shows_advice(game)
-  wait(edit game, 100)
+  pass_ticks(edit game, 100)
   dig_up(edit game, :ada)
   expect not shows_advice(game)
   game.act(:toss)
