@@ -1,4 +1,7 @@
-// The state of the whole program, around the supper that's being played.
+// The state of the whole program, around the supper that's being played. app_proofs.stet has
+// the terms that the claims here use.
+part app_proofs
+
 import ./friends { friend_count }
 import ./hands { gauge_cells }
 import ./orders { Kind, Orders }
@@ -39,27 +42,11 @@ pub fn App.tick(edit self) {
   // The clock takes the same step that a wait repeats.
   claim @game == if (old self).awaits_first_toss() { old @game } else { after_tick(old @game) }
 
-  // So the view can put off a drop, by putting off just this tick.
-  claim (old @game).hands.is_about_to_drop() or every i in 0..friend_count {
-    if @game.places[i] is :in_dirt { (old @game).places[i] is :in_dirt }
-  }
+  // So the clock can put off a drop, by putting off just this tick.
+  claim (old @game).hands.is_about_to_drop() or drops_nothing(old @game, @game)
 
   if @awaits_first_toss() { return }
   if @game.is_over { @ticks_since_supper += 1 } else { @game.tick() }
-}
-
-fn after_tick(take game: Supper) -> Supper {
-  game.tick()
-  game
-}
-
-// The supper as the clock would leave it after this many ticks.
-spec fn after_ticks(game: Supper, ticks: Int) -> Supper {
-  if ticks <= 0 { game } else { after_tick(after_ticks(game, ticks - 1)) }
-}
-
-spec fn is_gauge_full(game: Supper) -> Bool {
-  game.hands.walk is some(walk) and walk.is_held() and game.hands.gauge(walk.side) == gauge_cells
 }
 
 // Lets five seconds of supper pass at once. Filling the gauge under a potato, and the warning that
@@ -69,17 +56,15 @@ pub fn App.wait(edit self) {
   claim self == App { ..old self, game: @game }
   claim if old @game.is_over or (old self).awaits_first_toss() { self == old self }
 
-  // It does what a hundred ticks of the clock do, and stops short only for a full gauge.
+  // It does what five seconds of the clock do, and stops short only for a full gauge. These say
+  // 100, and not ticks_per_wait, so that a slip in that constant would make them false.
   claim if old @game.hands.walk is none { @game == after_ticks(old @game, 100) }
   claim (old self).awaits_first_toss() or is_gauge_full(old @game) or any ticks in 0..=100 {
     @game == after_ticks(old @game, ticks) and (ticks == 100 or is_gauge_full(after_tick(@game)))
   }
 
   // It never drops a potato, or uses up any of the warning before a drop.
-  claim every i in 0..friend_count {
-    if @game.places[i] is :in_dirt { (old @game).places[i] is :in_dirt }
-  }
-
+  claim drops_nothing(old @game, @game)
   claim if is_gauge_full(old @game) or is_gauge_full(@game) { self == old self }
 
   if @awaits_first_toss() or @game.hands.must_toss() { return }
@@ -91,6 +76,11 @@ pub fn App.wait(edit self) {
     if next.hands.must_toss() { return }
     @game = next
   }
+}
+
+fn after_tick(take game: Supper) -> Supper {
+  game.tick()
+  game
 }
 
 pub fn App.has_counted(self) -> Bool { @ticks_since_supper >= ticks_to_cut_all }
@@ -110,25 +100,4 @@ pub fn App.switch_kind(edit self) {
 fn App.relight(edit self) {
   @game = Supper.new(@seed)
   @ticks_since_supper = 0
-}
-
-// Takes an action, or lets a tick pass, in both kinds of supper. This is here for its claim: two
-// sittings that differ only in their kind go on differing only in that.
-pub fn kinds_play_alike(app: App, step: Action?) -> Bool {
-  claim result
-
-  var ordinary = App { ..app, is_picky: false }, picky = App { ..app, is_picky: true }
-  if step is some(action) {
-    ordinary.act(action)
-    picky.act(action)
-  } else {
-    ordinary.tick()
-    picky.tick()
-  }
-
-  picky == App { ..ordinary, is_picky: true }
-}
-
-pub proof fn kinds_start_alike(seed: Int, palette: Palette) {
-  claim App.new(seed, palette, true) == App { ..App.new(seed, palette, false), is_picky: true }
 }
